@@ -1,0 +1,57 @@
+import ./phrases
+
+fn answer_on_autopilot(edit week: Week, to: Contact) {
+  scene = week.thread(to).open_scene() else panic("{to.title} isn't waiting")
+  expect week.send(to, ranking.autopilot(week.said(), scene.question))
+}
+
+test "the week starts on Monday, with last week's habits and three people waiting" {
+  week = Week(:boss)
+  expect week.day == :monday
+  expect phrases.Habit.all.map(habit => ranking.strength(week.said(), habit)) == [6, 2, 2, 1, 1]
+  expect Contact.all.all(contact => week.is_waiting(contact))
+}
+
+test "only a whole sentence of suggestions is sent, and only once" {
+  var week = Week(:boss)
+  expect not week.send(:boss, [])
+  expect not week.send(:boss, [:sorry, :i_will, :do_it])
+  expect not week.send(:boss, [:sorry, :i_wont, :do_it, :sorry_again])
+  expect week == Week(:boss)
+  expect week.send(:boss, [:sorry, :i_will, :do_it, :kind_regards])
+  expect not week.send(:boss, [:sorry, :i_will, :do_it, :kind_regards])
+}
+
+test "what's sent to the sweetheart changes what's suggested for the boss" {
+  var week = Week(:boss)
+  expect ranking.suggestions(week.said(), :favor, []) == [:sorry, :with_respect, :tiger]
+  expect week.send(:sweetheart, [:hey_you, :i_cant, :wait, :gorgeous])
+  expect ranking.suggestions(week.said(), :favor, []) == [:sorry, :tiger, :with_respect]
+  expect week.thread(:boss) == Week(:boss).thread(:boss)
+}
+
+test "the day can't end while someone is waiting" {
+  var week = Week(:mom)
+  for contact in Contact.all {
+    expect not week.sleep()
+    answer_on_autopilot(edit week, contact)
+  }
+
+  expect week.sleep() and week.day == :tuesday
+}
+
+test "only the important contact writes on Sunday, and the week ends after their second question" {
+  important = each(Contact.all)
+  var week = Week(important)
+  for _ in 0..6 {
+    for contact in Contact.all { answer_on_autopilot(edit week, contact) }
+    expect not week.is_over() and week.sleep()
+  }
+
+  for _ in 0..2 {
+    expect Contact.all.filter(contact => week.is_waiting(contact)) == [important]
+    answer_on_autopilot(edit week, important)
+  }
+
+  expect week.is_over() and not week.sleep()
+}
