@@ -1,0 +1,63 @@
+// How a contact feels about you, from their own thread.
+import ../rules/grammar { Gist }
+import ../rules/phrases { Habit }
+import ../rules/sentence { Sentence }
+import ./scene { Contact, Scene }
+import ./script
+import ./thread { Thread }
+
+pub table Mood | label: Str {
+  cold         | "Cold"
+  wary         | "Wary"
+  steady       | "Steady"
+  warm         | "Warm"
+}
+
+pub fn Mood.is_strained(self) -> Bool { self is :cold | :wary }
+
+// What an opener or an ending of this habit does to the contact's warmth.
+pub table liking(contact: Contact, habit: Habit) -> Int {
+  :boss       | :office            => 1
+  :boss       | :flirty            => -2
+  :boss       | :honest            => -1
+  :mom        | :honest            => 1
+  :mom        | :office            => -2
+  :mom        | :flirty            => -1
+  :sweetheart | :flirty or :honest => 1
+  :sweetheart | :office            => -2
+  :sweetheart | :sorry             => -1
+  _           | _                  => 0
+}
+
+// A plain refusal costs nothing. It's being fobbed off that people mind.
+fn gist_effect(scene: Scene, gist: Gist) -> Int {
+  if gist == scene.hoped_for { 1 } else if gist == :dodge { -1 } else { 0 }
+}
+
+fn effect(contact: Contact, scene: Scene, answer: Sentence) -> Int {
+  gist_effect(scene, answer.gist) + answer.manner().sum(phrase => liking(contact, phrase.habit))
+}
+
+pub fn warmth(thread: Thread) -> Int {
+  scenes = script.scenes(thread.contact)
+  var total = 0
+  for at, answer in thread.answers { total += effect(thread.contact, scenes[at], answer) }
+
+  total
+}
+
+pub fn of(thread: Thread) -> Mood { for_warmth(warmth(thread)) }
+
+fn for_warmth(warmth: Int) -> Mood {
+  if warmth <= -5 {
+    :cold
+  } else if warmth < 0 {
+    :wary
+  } else if warmth < 5 {
+    :steady
+  } else {
+    :warm
+  }
+}
+
+expect [-5, -4, -1, 0, 4, 5].map(for_warmth) == [:cold, :wary, :wary, :steady, :steady, :warm]
