@@ -25,7 +25,7 @@ data Memory {
 pub fn lines(thread: Thread) -> List<Line> {
   var shown = List<Line>(), memory = Memory { contact: thread.contact }
   for at, scene in script.scenes(thread.contact) {
-    answer = thread.answers.get(at)
+    answer: read Sentence? = thread.answers.get(at)
     if answer is none and thread.open_scene() is none { break }
     if not shown.has(:heading(scene.day)) { shown.push(:heading(scene.day)) }
     for line in memory.recollections(scene) + scene.asks { shown.push(:theirs(line)) }

@@ -1,0 +1,40 @@
+// Pretend players, for tests that need whole weeks.
+import random
+import ../story/scene { Contact }
+import ./phrases { Phrase }
+import ./ranking
+import ./sentence { sentence_size }
+import ./sunday
+import ./week { Week }
+
+// A `diligent` player taps the note's phrases when they turn up, and otherwise the note's habits.
+pub type Style = lazy | careless | diligent
+
+pub fn play(important: Contact, style: Style, seed: u64) -> Week {
+  var week = Week(important), rng = random.new(seed)
+  wanted = sunday.note(important).phrases
+  while not week.is_over() {
+    to = Contact.all.first_where(contact => week.is_waiting(contact)) else {
+      expect week.sleep()
+      continue
+    }
+
+    question = (week.thread(to).open_scene() else panic("nobody is waiting")).question
+    var draft = List<Phrase>()
+    for _ in 0..sentence_size {
+      var bar = ranking.suggestions(week.said(), question, draft)
+      if style != :lazy { rng.shuffle(edit bar) }
+      if style == :diligent {
+        bar.sort_by(
+          phrase => (not wanted.has(phrase), not wanted.any(it => it.habit == phrase.habit))
+        )
+      }
+
+      draft.push(bar[0])
+    }
+
+    expect week.send(to, draft)
+  }
+
+  week
+}
