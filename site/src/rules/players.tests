@@ -1,6 +1,7 @@
 // Pretend players, for tests that need whole weeks.
 import random
 import ../story/scene { Contact }
+import ./diary { Diary }
 import ./phrases { Phrase }
 import ./ranking
 import ./sentence { sentence_size }
@@ -37,4 +38,15 @@ pub fn play(important: Contact, style: Style, seed: u64) -> Week {
   }
 
   week
+}
+
+// The diary that would have been kept by someone who played this week.
+pub fn diary_of(week: Week) -> Diary {
+  var diary = Diary { important: week.important }
+  for message in week.sent.filter(message => message.day != :last_week) {
+    if diary.week()?.day != message.day { expect diary.record(:sleep) }
+    expect diary.record(:send(message.to, message.sentence.phrases))
+  }
+
+  diary
 }

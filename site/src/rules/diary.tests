@@ -1,0 +1,44 @@
+import ./players { diary_of, play }
+
+const yes_to_boss: Move = :send(:boss, [:sorry, :i_will, :do_it, :kind_regards])
+const unsuggested: Move = :send(:mom, [:to_be_clear, :im_not, :on_track, :thats_final])
+
+test "nothing is recorded before a week is begun" {
+  var diary = Diary {}
+  expect diary.week() is none and not diary.record(yes_to_boss)
+}
+
+test "a move that's made twice is recorded once" {
+  var diary = Diary { important: :mom }
+  expect diary.record(yes_to_boss)
+  expect not diary.record(yes_to_boss)
+  expect diary.moves == [yes_to_boss]
+}
+
+test "a forged message is dropped with all that follows it, and the week goes on" {
+  var diary = Diary { important: :mom, moves: [unsuggested, yes_to_boss] }
+  expect diary.week() == Week(:mom)
+  expect diary.record(yes_to_boss)
+  expect diary.moves == [yes_to_boss]
+}
+
+test "a saved week reads back the same" (important: Contact, seed: u64) {
+  played = play(important, :careless, seed)
+  expect json.decode<Diary>(json.encode(diary_of(played))).week() == played
+}
+
+test "rewinding keeps just the days before that morning" {
+  played = play(:boss, :careless, 1)
+  morning = each(Day.all[1..])
+  var diary = diary_of(played)
+  diary.rewind(morning)
+  expect diary.week()?.day == morning
+  expect diary.week()?.sent == played.sent.filter(message => Int(message.day) < Int(morning))
+}
+
+test "a Sunday that went well is remembered in later weeks" {
+  expect diary_of(play(:sweetheart, :lazy, 0)).told == []
+  var diary = diary_of(play(:sweetheart, :diligent, 0))
+  diary.start_over(:boss)
+  expect diary == Diary { important: :boss, told: [:sweetheart] }
+}
