@@ -1,0 +1,100 @@
+// The page's state, and everything that the player can do to it.
+import storage
+import ./rules/diary { Diary }
+import ./rules/grammar { Question }
+import ./rules/phrases { Phrase }
+import ./rules/ranking
+import ./rules/sentence { sentence_size }
+import ./rules/week { Week }
+import ./story/chat { Line }
+import ./story/scene { Contact }
+
+const time_to_type = 900ms
+
+// A contact who is typing, and how many of their lines haven't arrived yet.
+data Typing { contact: Contact, lines_left: Int }
+
+live saved = storage.slot("diary", Diary {}, on.outside_change: reset_screen())
+var chosen_chat: Contact? = none
+var typing: Typing? = none
+
+pub var draft = List<Phrase>()
+
+pub live current: Week? = @saved.value.week()
+pub live said: List<Phrase> = @current?.said() else []
+pub live next_waiting: Contact? = Contact.all.first_where(contact => is_waiting(contact))
+pub live open_chat: Contact = @chosen_chat else @next_waiting else @current?.important else :boss
+pub live is_typing = @typing?.contact == @open_chat
+
+// The question that's being answered. There's none until the contact has finished asking it.
+pub live question: Question? = if @is_typing {
+  none
+} else {
+  @current?.thread(@open_chat).open_scene()?.question
+}
+
+pub live bar: List<Phrase> =
+  @question.map(asked => ranking.suggestions(@said, asked, @draft)) else []
+
+pub live can_send = @draft.size == sentence_size
+
+fn is_waiting(contact: Contact) -> Bool { @current?.is_waiting(contact) else false }
+
+// The lines of the open chat that have arrived.
+pub fn arrived_lines(week: Week) -> List<Line> {
+  var lines = chat.lines(week.thread(@open_chat))
+  if @is_typing { lines.truncate(lines.size - (@typing?.lines_left else 0)) }
+  lines
+}
+
+fn reset_screen() {
+  deliver.stop()
+  @typing = none
+  @chosen_chat = none
+  @draft.clear()
+}
+
+pub fn start_over(important: Contact?) {
+  @saved.change(it => it.start_over(important))
+  reset_screen()
+}
+
+// A draft isn't kept for later, since another message could crowd out its phrases meanwhile.
+pub fn open(contact: Contact) {
+  if contact != @open_chat { @draft.clear() }
+  @chosen_chat = contact
+}
+
+pub fn tap(position: Int) {
+  if @bar.get(position) is some(phrase) { @draft.push(phrase) }
+}
+
+pub fn delete() { _ = @draft.pop() }
+
+pub fn send() {
+  to = @open_chat
+  phrases = copy @draft
+  if not @saved.change(it => it.record(:send(to, phrases))) { return }
+
+  @chosen_chat = to
+  @draft.clear()
+  lines = chat.lines((@current else return).thread(to))
+  mine = lines.find_last_where(line => line is :mine(_)) else return
+  deliver(to, lines.size - mine - 1)
+}
+
+// The reply is already decided and saved. This only lets it arrive a line at a time.
+action deliver(contact: Contact, lines: Int) {
+  restart if running
+
+  for lines_left in reverse 1..=lines {
+    @typing = Typing { contact, lines_left }
+    await sleep(time_to_type)
+  }
+
+  @typing = none
+}
+
+pub fn go_to_sleep() {
+  if @saved.change(it => it.record(:sleep)) { reset_screen() }
+}

@@ -1,0 +1,43 @@
+// Steps that the page tests share.
+import test_tabs { BrowserTab, css, open_tab, wait }
+
+pub fn begin(name: Str) -> BrowserTab {
+  tab = open_tab("/")
+  tab.click("Play for {name}")
+  tab
+}
+
+pub fn bar(tab: BrowserTab) -> List<Text> { tab.texts(css(".suggestion")) }
+
+pub fn last_bubble(tab: BrowserTab) -> Text { tab.texts(css(".bubble")).last() else "" }
+
+pub fn open_chat(tab: BrowserTab, name: Str) { tab.click(css("[role=tab]", text: name)) }
+
+// The phrases are written with a bar between them, as in "Sorry,|I'll".
+pub fn compose(tab: BrowserTab, phrases: Str) {
+  for phrase in phrases.split('|') {
+    position = bar(tab).find(phrase) else panic("{phrase} isn't suggested")
+    tab.click(css(".suggestion:nth-child({position + 1})"))
+  }
+}
+
+// Sends a message, and waits for the reply.
+pub fn say(tab: BrowserTab, phrases: Str) {
+  compose(tab, phrases)
+  tab.click("Send")
+  wait(5s)
+}
+
+pub fn say_whatever(tab: BrowserTab) {
+  for _ in 0..4 { tab.click(css(".suggestion:first-child")) }
+  tab.click("Send")
+  wait(5s)
+}
+
+// Answers all three chats with the first suggestions, and goes to sleep.
+pub fn drift_through_day(tab: BrowserTab) {
+  for _ in 0..3 {
+    say_whatever(tab)
+    tab.click(css(".next"))
+  }
+}

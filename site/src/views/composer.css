@@ -1,0 +1,41 @@
+.composer { display: grid; gap: 8px; padding: 8px 10px 10px; background: #100e15; outline: none; }
+.entry { display: flex; align-items: center; gap: 6px; }
+
+.draft {
+  flex: 1;
+  min-height: 40px;
+  margin: 0;
+  padding: 7px 14px;
+  border: 1px solid #3b3648;
+  border-radius: 20px;
+  font-size: 0.94rem;
+  line-height: 1.6;
+}
+
+.placeholder { color: var(--screen-muted); }
+
+button { display: flex; align-items: center; justify-content: center; cursor: pointer; }
+.round { flex: none; width: 40px; height: 40px; border-radius: 50%; background: var(--screen-raised); font-size: 1.15rem; }
+.round:disabled { opacity: 0.35; cursor: default; }
+.send:enabled { background: #f7f1e6; color: var(--ink); animation: beckon 1.6s infinite; }
+
+.bar { display: flex; gap: 6px; height: 68px; }
+.bar p { margin: auto; padding: 0 20px; color: var(--screen-muted); font-size: 0.85rem; text-align: center; }
+
+.suggestion, .next {
+  flex: 1;
+  min-width: 0;
+  padding: 4px 6px;
+  border-radius: 14px;
+  color: var(--ink);
+  font-weight: 650;
+  text-align: center;
+  transition: transform 0.1s, filter 0.1s;
+}
+
+.suggestion { position: relative; flex-direction: column; gap: 3px; background: var(--habit); font-size: 0.86rem; line-height: 1.1; }
+.next { gap: 8px; margin: 8px 0; background: #f7f1e6; }
+.suggestion:hover, .next:hover { filter: brightness(1.08); transform: translateY(-2px); }
+.suggestion:active, .next:active { transform: translateY(1px); }
+
+@keyframes beckon { from { box-shadow: 0 0 0 0 #f7f1e699; } 70%, to { box-shadow: 0 0 0 9px #f7f1e600; } }

@@ -1,0 +1,74 @@
+import icons { Icon }
+import ../game
+import ../rules/week { Week }
+import ../story/scene { Day }
+import ./habit { HabitIcon, Phrases }
+
+pub view Composer(week: Week) {
+  <div class="composer" tabindex="-1">
+    <div class="entry">
+      <p class="draft" aria-live="polite">
+        if game.draft.is_empty() {
+          <span class="placeholder">
+            if game.question is none { "Nothing to answer" } else { "Tap a suggestion" }
+          </span>
+        }
+        <Phrases draft={game.draft}/>
+      </p>
+      <button
+        class="plain round"
+        aria-label="Delete the last phrase"
+        disabled={game.draft.is_empty()}
+        on.click={game.delete()}
+      >
+        <Icon name={icons.delete}/>
+      </button>
+      <button
+        class="plain round send"
+        aria-label="Send"
+        disabled={not game.can_send}
+        autofocus={game.can_send}
+        on.click={game.send()}
+      >
+        <Icon name={icons.arrow_up}/>
+      </button>
+    </div>
+    <div class="bar">
+      if game.is_typing {
+        <p>"{game.open_chat.title} is typing…"</p>
+      } else if game.can_send {
+        <p>"That's a sentence. Send it, or delete and try another way."</p>
+      } else if game.question is none {
+        <WhatNext week={week}/>
+      } else {
+        <Suggestions/>
+      }
+    </div>
+  </div>
+}
+
+view Suggestions() {
+  // The key is the position, so that the focus stays on a button while its phrase changes.
+  for position, phrase in game.bar key position {
+    <button
+      class="plain suggestion habit-{phrase.habit.name}"
+      title={phrase.habit.label}
+      on.click={game.tap(position)}
+    >
+      <HabitIcon habit={phrase.habit}/>
+      <span>{phrase.words}</span>
+    </button>
+  }
+}
+
+view WhatNext(week: Week) {
+  if game.next_waiting is some(contact) {
+    <button class="plain next" on.click={game.open(contact)}>
+      "Answer {contact.title}"<Icon name={icons.arrow_right}/>
+    </button>
+  } else if Day.all.get(Int(week.day) + 1) is some(tomorrow) {
+    <button class="plain next" on.click={game.go_to_sleep()}>
+      <Icon name={icons.moon}/>"Sleep until {tomorrow.title}"
+    </button>
+  }
+}

@@ -1,0 +1,40 @@
+.phone {
+  width: 100%;
+  height: var(--phone-height);
+  padding: 10px;
+  border-radius: 44px;
+  background: linear-gradient(140deg, #4a4552, #17151c 30%, #0c0b0f 70%, #35313c);
+  box-shadow: 0 0 0 1px #000, 0 30px 50px -20px #3a1a0999;
+}
+
+.screen {
+  --screen-raised: #302b3c;
+  --screen-muted: #a59fb5;
+  position: relative;
+  display: flex;
+  flex-direction: column;
+  height: 100%;
+  overflow: hidden;
+  border-radius: 34px;
+  background: #1b1823;
+  color: #f4f0fa;
+}
+
+.status-bar { display: flex; align-items: center; gap: 6px; padding: 10px 24px 2px; background: #100e15; }
+.today { flex: 1; margin: 0; font: 650 0.85rem var(--font-sans); }
+
+.chats { display: flex; flex: none; gap: 0; margin: 0; background: #100e15; }
+
+.chats :global([role="tab"]) {
+  display: flex;
+  flex: 1;
+  align-items: center;
+  justify-content: center;
+  gap: 7px;
+  height: 52px;
+  padding: 0;
+  outline-offset: -3px;
+}
+
+.unanswered { width: 8px; height: 8px; border-radius: 50%; background: #ff6b5a; }
+.chat { display: flex; flex: 1; flex-direction: column; min-height: 0; margin: 0; padding: 0; }

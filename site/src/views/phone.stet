@@ -1,0 +1,38 @@
+import icons { Icon }
+import widgets/tabs
+import ../game
+import ../rules/week { Week }
+import ../story/scene { Contact }
+import ./composer { Composer }
+import ./conversation { Conversation }
+
+pub view Phone(week: Week) {
+  <section class="phone" aria-label="Your phone">
+    <div class="screen dark">
+      <div class="status-bar">
+        <h2 class="today">{week.day.title}</h2>
+        <Icon name={icons.signal_medium}/>
+        <Icon name={icons.battery_low}/>
+      </div>
+      <tabs.Tabs
+        id="chats"
+        class="chats"
+        aria-label="Chats"
+        items={Contact.all}
+        selected={game.open_chat}
+        on.select={game.open(value)}
+      >
+        view label(contact) {
+          {contact.title}
+          if week.is_waiting(contact) {
+            <span class="unanswered" role="img" aria-label="is waiting"></span>
+          }
+        }
+      </tabs.Tabs>
+      <tabs.Panel id="chats" class="chat">
+        <Conversation key={game.open_chat} week={week}/>
+        <Composer week={week}/>
+      </tabs.Panel>
+    </div>
+  </section>
+}
