@@ -1,10 +1,10 @@
 import ./game
 import ./story/scene { Contact }
-import ./views/phone { Phone }
+import ./views/desk { Desk }
 
 view Page() {
   if game.current is some(week) {
-    <main class="desk"><Phone week={week}/></main>
+    <Desk week={week}/>
   } else {
     <main class="flow">
       <h1>"Suggested Replies Only"</h1>

@@ -20,3 +20,11 @@ pub view Phrases(draft: [Phrase]) {
     <span class="phrase habit-{phrase.habit.name}">{phrase.words}</span>
   }
 }
+
+pub view HabitDot(habit: Habit) {
+  <span class="habit-dot habit-{habit.name}" title={habit.label}><HabitIcon habit={habit}/></span>
+}
+
+pub view HabitTag(habit: Habit) {
+  <span class="habit-tag"><HabitDot habit={habit}/>{habit.label}</span>
+}

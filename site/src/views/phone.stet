@@ -2,9 +2,12 @@ import icons { Icon }
 import widgets/tabs
 import ../game
 import ../rules/week { Week }
+import ../story/mood
 import ../story/scene { Contact }
 import ./composer { Composer }
 import ./conversation { Conversation }
+import ./damage { Cracks, DeadKeyboard }
+import ./portrait { Portrait }
 
 pub view Phone(week: Week) {
   <section class="phone" aria-label="Your phone">
@@ -23,6 +26,7 @@ pub view Phone(week: Week) {
         on.select={game.open(value)}
       >
         view label(contact) {
+          <Portrait contact={contact} mood={mood.of(week.thread(contact))}/>
           {contact.title}
           if week.is_waiting(contact) {
             <span class="unanswered" role="img" aria-label="is waiting"></span>
@@ -33,6 +37,8 @@ pub view Phone(week: Week) {
         <Conversation key={game.open_chat} week={week}/>
         <Composer week={week}/>
       </tabs.Panel>
+      <DeadKeyboard/>
+      <Cracks/>
     </div>
   </section>
 }

@@ -1,0 +1,11 @@
+.keyboard { flex: none; width: 100%; height: clamp(44px, 100dvh - 690px, 100px); background: #100e15; cursor: not-allowed; }
+.key rect { fill: #221e2b; }
+.key text { fill: #564f68; font-size: 13px; text-anchor: middle; }
+.key.lost { opacity: 0.35; }
+.blot { fill: #020104; }
+.dead-pixels { opacity: 0.6; }
+.keyboard:active .key { opacity: 0.15; }
+.keyboard:active .dead-pixels { opacity: 1; }
+
+.crack { fill: none; stroke: #fff; stroke-opacity: 0.45; stroke-width: 0.8; stroke-linejoin: bevel; }
+.cracks { position: absolute; inset: 0; width: 100%; height: 100%; opacity: 0.45; pointer-events: none; }
