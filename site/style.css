@@ -29,6 +29,29 @@ html, body { background: var(--table); }
 section > h2 { margin: 0 0 10px; font-size: 1.1rem; }
 .aside { margin: 0; color: var(--muted-foreground); font-size: 0.8rem; line-height: 1.45; }
 
+.panel { padding: 16px 18px; border: 1px solid var(--rule); border-radius: 16px; background: var(--paper); }
+
+.sticky {
+  position: relative;
+  border-radius: 2px 2px 22px 2px / 2px 2px 6px 2px;
+  background: linear-gradient(#fff3ae, #ffeb8f);
+  box-shadow: 0 1px 1px #0002, 0 14px 18px -12px #3a1a0988;
+  color: var(--ink);
+}
+
+/* This is the strip of tape that holds a note down. */
+.sticky::before {
+  content: "";
+  position: absolute;
+  top: -10px;
+  left: calc(50% - 42px);
+  width: 84px;
+  height: 20px;
+  background: #ffffff80;
+  box-shadow: 0 0 1px #0004;
+  rotate: 2deg;
+}
+
 @media (prefers-reduced-motion: reduce) {
   *, ::before, ::after { animation: none !important; transition: none !important; }
 }

@@ -38,4 +38,17 @@ button { display: flex; align-items: center; justify-content: center; cursor: po
 .suggestion:hover, .next:hover { filter: brightness(1.08); transform: translateY(-2px); }
 .suggestion:active, .next:active { transform: translateY(1px); }
 
+.pin {
+  position: absolute;
+  top: -6px;
+  right: -2px;
+  display: grid;
+  place-items: center;
+  width: 22px;
+  height: 22px;
+  background: #fff3ae;
+  box-shadow: 0 1px 3px #0008;
+  rotate: 10deg;
+}
+
 @keyframes beckon { from { box-shadow: 0 0 0 0 #f7f1e699; } 70%, to { box-shadow: 0 0 0 9px #f7f1e600; } }

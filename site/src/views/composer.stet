@@ -1,5 +1,7 @@
 import icons { Icon }
 import ../game
+import ../rules/phrases { Phrase }
+import ../rules/sunday
 import ../rules/week { Week }
 import ../story/scene { Day }
 import ./habit { HabitIcon, Phrases }
@@ -41,13 +43,13 @@ pub view Composer(week: Week) {
       } else if game.question is none {
         <WhatNext week={week}/>
       } else {
-        <Suggestions/>
+        <Suggestions wanted={sunday.note(week.important).phrases}/>
       }
     </div>
   </div>
 }
 
-view Suggestions() {
+view Suggestions(wanted: [Phrase]) {
   // The key is the position, so that the focus stays on a button while its phrase changes.
   for position, phrase in game.bar key position {
     <button
@@ -57,6 +59,11 @@ view Suggestions() {
     >
       <HabitIcon habit={phrase.habit}/>
       <span>{phrase.words}</span>
+      if wanted.has(phrase) {
+        <span class="pin" role="img" aria-label="is on Sunday's note">
+          <Icon name={icons.pin}/>
+        </span>
+      }
     </button>
   }
 }

@@ -10,5 +10,7 @@ main {
   gap: 24px 36px;
 }
 
+.note { grid-area: note; margin-top: 12px; }
+.right { display: grid; grid-area: right; gap: 18px; margin-top: 12px; }
 .middle { grid-area: middle; }
 .left { grid-area: left; }

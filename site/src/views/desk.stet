@@ -1,7 +1,9 @@
 // The screen on which a week is played.
 import ../rules/week { Week }
+import ./note { StickyNote }
 import ./people { People }
 import ./phone { Phone }
+import ./race { Race }
 
 pub view Desk(week: Week) {
   <div class="desk">
@@ -9,7 +11,9 @@ pub view Desk(week: Week) {
       <h1>"Suggested Replies Only"</h1>
     </header>
     <main>
+      <div class="note"><StickyNote contact={week.important}/></div>
       <div class="middle"><Phone week={week}/></div>
+      <div class="right"><Race/></div>
       <div class="left"><People week={week}/></div>
     </main>
   </div>

@@ -6,7 +6,7 @@ import ./habit { HabitTag }
 import ./portrait { Portrait }
 
 pub view People(week: Week) {
-  <section class="people">
+  <section class="people panel">
     <h2>"Who's on the other end"</h2>
     <ul>
       for contact in Contact.all {
