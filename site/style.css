@@ -26,7 +26,7 @@ html, body { background: var(--table); }
 .habit-honest { --habit: #ffd25e; }
 .habit-firm { --habit: #ff8560; }
 
-section > h2 { margin: 0 0 10px; font-size: 1.1rem; }
+.panel > h2 { margin: 0 0 10px; font-size: 1.1rem; }
 .aside { margin: 0; color: var(--muted-foreground); font-size: 0.8rem; line-height: 1.45; }
 
 .panel { padding: 16px 18px; border: 1px solid var(--rule); border-radius: 16px; background: var(--paper); }

@@ -14,3 +14,6 @@ main {
 .right { display: grid; grid-area: right; gap: 18px; margin-top: 12px; }
 .middle { grid-area: middle; }
 .left { grid-area: left; }
+
+/* The ranking changes height with every tap, so it goes last, where it moves nothing else. */
+.learned { order: -1; }

@@ -3,6 +3,7 @@ import ../rules/week { Week }
 import ./note { StickyNote }
 import ./people { People }
 import ./phone { Phone }
+import ./quilt { Quilt, Strengths }
 import ./race { Race }
 
 pub view Desk(week: Week) {
@@ -13,7 +14,14 @@ pub view Desk(week: Week) {
     <main>
       <div class="note"><StickyNote contact={week.important}/></div>
       <div class="middle"><Phone week={week}/></div>
-      <div class="right"><Race/></div>
+      <div class="right">
+        <Race/>
+        <section class="panel learned">
+          <h2>"What the phone has learned"</h2>
+          <Quilt week={week}/>
+          <Strengths week={week}/>
+        </section>
+      </div>
       <div class="left"><People week={week}/></div>
     </main>
   </div>
