@@ -26,7 +26,8 @@ html, body { background: var(--table); }
 .habit-honest { --habit: #ffd25e; }
 .habit-firm { --habit: #ff8560; }
 
-.panel > h2 { margin: 0 0 10px; font-size: 1.1rem; }
+h2 { font-family: var(--font-heading); letter-spacing: 0; }
+.panel > h2 { margin: 0 0 10px; font-size: 1.2rem; }
 .aside { margin: 0; color: var(--muted-foreground); font-size: 0.8rem; line-height: 1.45; }
 
 .panel { padding: 16px 18px; border: 1px solid var(--rule); border-radius: 16px; background: var(--paper); }
@@ -34,7 +35,7 @@ html, body { background: var(--table); }
 .sticky {
   position: relative;
   border-radius: 2px 2px 22px 2px / 2px 2px 6px 2px;
-  background: linear-gradient(#fff3ae, #ffeb8f);
+  background: linear-gradient(#fffad6, #fff4b8);
   box-shadow: 0 1px 1px #0002, 0 14px 18px -12px #3a1a0988;
   color: var(--ink);
 }

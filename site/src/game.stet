@@ -21,6 +21,7 @@ var typing: Typing? = none
 pub var draft = List<Phrase>()
 
 pub live current: Week? = @saved.value.week()
+pub live told = @saved.value.told
 pub live said: List<Phrase> = @current?.said() else []
 pub live next_waiting: Contact? = Contact.all.first_where(contact => is_waiting(contact))
 pub live open_chat: Contact = @chosen_chat else @next_waiting else @current?.important else :boss
