@@ -18,6 +18,7 @@ live saved = storage.slot("diary", Diary {}, on.outside_change: reset_screen())
 var chosen_chat: Contact? = none
 var typing: Typing? = none
 
+pub var shows_ending = false
 pub var draft = List<Phrase>()
 
 pub live current: Week? = @saved.value.week()
@@ -52,6 +53,7 @@ fn reset_screen() {
   deliver.stop()
   @typing = none
   @chosen_chat = none
+  @shows_ending = false
   @draft.clear()
 }
 
@@ -99,3 +101,5 @@ action deliver(contact: Contact, lines: Int) {
 pub fn go_to_sleep() {
   if @saved.change(it => it.record(:sleep)) { reset_screen() }
 }
+
+pub fn show_ending(is_shown: Bool) { @shows_ending = is_shown }

@@ -1,5 +1,8 @@
 // Steps that the page tests share.
+import json
 import test_tabs { BrowserTab, css, open_tab, wait }
+import ./rules/players { diary_of }
+import ./rules/week { Week }
 
 pub fn begin(name: Str) -> BrowserTab {
   tab = open_tab("/")
@@ -40,4 +43,15 @@ pub fn drift_through_day(tab: BrowserTab) {
     say_whatever(tab)
     tab.click(css(".next"))
   }
+}
+
+// Opens the page on a week that's been played up to its last message.
+pub fn resume_at_last_question(week: Week) -> BrowserTab {
+  var diary = diary_of(week)
+  _ = diary.moves.pop()
+  diary.told.clear()
+  tab = open_tab("/")
+  tab.store(:local, "diary", json.encode(diary))
+  tab.reload()
+  tab
 }

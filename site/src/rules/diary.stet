@@ -45,7 +45,7 @@ pub fn Diary.record(edit self, move: Move) -> Bool {
   @moves.truncate(good_moves)
   @moves.push(move)
   if sunday.outcome(week) is some(outcome)
-      and outcome.verdict != :unsaid
+      and outcome.has_earned(:said_it)
       and not @told.has(important) {
     @told.push(important)
   }

@@ -1,5 +1,6 @@
 // Pretend players, for tests that need whole weeks.
 import random
+import ../story/mood
 import ../story/scene { Contact }
 import ./diary { Diary }
 import ./phrases { Phrase }
@@ -9,7 +10,8 @@ import ./sunday
 import ./week { Week }
 
 // A `diligent` player taps the note's phrases when they turn up, and otherwise the note's habits.
-pub type Style = lazy | careless | diligent
+// A `tactful` one does too, but first avoids an opener or an ending that the contact minds.
+pub type Style = lazy | careless | diligent | tactful
 
 pub fn play(important: Contact, style: Style, seed: u64) -> Week {
   var week = Week(important), rng = random.new(seed)
@@ -22,13 +24,17 @@ pub fn play(important: Contact, style: Style, seed: u64) -> Week {
 
     question = (week.thread(to).open_scene() else panic("nobody is waiting")).question
     var draft = List<Phrase>()
-    for _ in 0..sentence_size {
+    for at in 0..sentence_size {
       var bar = ranking.suggestions(week.said(), question, draft)
       if style != :lazy { rng.shuffle(edit bar) }
-      if style == :diligent {
+      if style is :diligent | :tactful {
         bar.sort_by(
           phrase => (not wanted.has(phrase), not wanted.any(it => it.habit == phrase.habit))
         )
+      }
+
+      if style == :tactful and at is 0 | 3 and week.day != :sunday {
+        bar.sort_by(phrase => mood.liking(to, phrase.habit) < 0)
       }
 
       draft.push(bar[0])

@@ -1,5 +1,6 @@
 // The sentence that you need on Sunday, how close it is to being suggested, and whether you said
 // it.
+import ../story/mood
 import ../story/scene { Contact }
 import ./grammar { Question }
 import ./phrases { Phrase }
@@ -48,11 +49,29 @@ pub fn Note.judge(self, answer: Sentence) -> Verdict {
   if answer.phrases[1..3] == @phrases[1..3] { :in_other_words } else { :unsaid }
 }
 
-// The last thing that was sent, and how it compares with the note.
-pub data Outcome { answer: Sentence, verdict: Verdict }
+// The last thing that was sent, how it compares with the note, and whom the week has put off.
+pub data Outcome { answer: Sentence, verdict: Verdict, strained: List<Contact> }
 
 pub fn outcome(week: Week) -> Outcome? {
   if not week.is_over() { return none }
   answer = (try week.sent.last()).sentence
-  Outcome { answer, verdict: note(week.important).judge(answer) }
+  Outcome {
+    answer,
+    verdict: note(week.important).judge(answer),
+    strained: Contact.all.filter(contact => mood.of(week.thread(contact)).is_strained()),
+  }
+}
+
+pub table Star     | label: Str {
+  said_it          | "Said it"
+  word_for_word    | "Word for word"
+  no_hard_feelings | "No hard feelings"
+}
+
+pub fn Outcome.has_earned(self, star: Star) -> Bool {
+  match star {
+    :said_it => @verdict != :unsaid
+    :word_for_word => @verdict == :word_for_word
+    :no_hard_feelings => @strained.is_empty()
+  }
 }

@@ -62,3 +62,10 @@ test "Sunday takes practice, and practice is usually enough" {
   expect times_said(important, :careless) <= 6
   expect times_said(important, :diligent) >= 30
 }
+
+test "all three stars can be earned, whomever Sunday is for" {
+  important = each(Contact.all)
+  outcomes =
+    List.filled_by(40, seed => outcome(play(important, :tactful, u64(seed)))).filter_map(it => it)
+  expect outcomes.any(found => Star.all.all(star => found.has_earned(star)))
+}

@@ -77,5 +77,7 @@ view WhatNext(week: Week) {
     <button class="plain next" on.click={game.go_to_sleep()}>
       <Icon name={icons.moon}/>"Sleep until {tomorrow.title}"
     </button>
+  } else {
+    <button class="plain next" on.click={game.show_ending(true)}>"Put the phone down"</button>
   }
 }
