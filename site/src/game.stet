@@ -7,7 +7,7 @@ import ./rules/ranking
 import ./rules/sentence { sentence_size }
 import ./rules/week { Week }
 import ./story/chat { Line }
-import ./story/scene { Contact }
+import ./story/scene { Contact, Day }
 
 const time_to_type = 900ms
 
@@ -59,6 +59,11 @@ fn reset_screen() {
 
 pub fn start_over(important: Contact?) {
   @saved.change(it => it.start_over(important))
+  reset_screen()
+}
+
+pub fn rewind(morning: Day) {
+  @saved.change(it => it.rewind(morning))
   reset_screen()
 }
 

@@ -1,15 +1,18 @@
 // The screen on which a week is played.
+import widgets/dialog
 import ../rules/week { Week }
 import ./note { StickyNote }
 import ./people { People }
 import ./phone { Phone }
 import ./quilt { Quilt, Strengths }
 import ./race { Race }
+import ./toolbar { Toolbar }
 
 pub view Desk(week: Week) {
   <div class="desk">
     <header>
       <h1>"Suggested Replies Only"</h1>
+      <Toolbar week={week}/>
     </header>
     <main>
       <div class="note"><StickyNote contact={week.important}/></div>
@@ -24,5 +27,6 @@ pub view Desk(week: Week) {
       </div>
       <div class="left"><People week={week}/></div>
     </main>
+    <dialog.ConfirmDialog/>
   </div>
 }

@@ -1,0 +1,1 @@
+.toolbar { display: flex; gap: 2px; }
