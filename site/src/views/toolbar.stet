@@ -4,9 +4,15 @@ import widgets/menus
 import ../game
 import ../rules/week { Week }
 import ../story/scene { Day }
+import ./phrasebook { Phrasebook }
 
 pub view Toolbar(week: Week) {
+  var shows_phrasebook = false
+
   <div class="toolbar">
+    <button class="ghost" aria-label="Phrasebook" on.click={@shows_phrasebook = true}>
+      <Icon name={icons.book_open}/><span class="wide-only">"Phrasebook"</span>
+    </button>
     <menus.Menu class="ghost" aria-label="Go back">
       view label() {
         <Icon name={icons.rotate_ccw}/><span class="wide-only">"Go back"</span>
@@ -17,6 +23,21 @@ pub view Toolbar(week: Week) {
       <menus.MenuItem on.click={ask_to_start_over()}>"Choose another sentence"</menus.MenuItem>
     </menus.Menu>
   </div>
+  if @shows_phrasebook {
+    <Drawer title="Phrasebook" on.close={@shows_phrasebook = false}><Phrasebook/></Drawer>
+  }
+}
+
+view Drawer(title: Str, on.close, children: view()) {
+  <dialog.Sheet side={:right} class="drawer" aria-label={title} on.close={on.close()}>
+    <div class="drawer-title">
+      <h2>{title}</h2>
+      <button class="ghost icon" aria-label="Close" on.click={on.close()}>
+        <Icon name={icons.x}/>
+      </button>
+    </div>
+    children()
+  </dialog.Sheet>
 }
 
 action ask_to_rewind(morning: Day) {
