@@ -101,6 +101,7 @@ action deliver(contact: Contact, lines: Int) {
   }
 
   @typing = none
+  if @open_chat == contact and @question is none { Window.focus("next") }
 }
 
 pub fn go_to_sleep() {

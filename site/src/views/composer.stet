@@ -70,14 +70,16 @@ view Suggestions(wanted: [Phrase]) {
 
 view WhatNext(week: Week) {
   if game.next_waiting is some(contact) {
-    <button class="plain next" on.click={game.open(contact)}>
+    <button id="next" class="plain next" on.click={game.open(contact)}>
       "Answer {contact.title}"<Icon name={icons.arrow_right}/>
     </button>
   } else if Day.all.get(Int(week.day) + 1) is some(tomorrow) {
-    <button class="plain next" on.click={game.go_to_sleep()}>
+    <button id="next" class="plain next" on.click={game.go_to_sleep()}>
       <Icon name={icons.moon}/>"Sleep until {tomorrow.title}"
     </button>
   } else {
-    <button class="plain next" on.click={game.show_ending(true)}>"Put the phone down"</button>
+    <button id="next" class="plain next" on.click={game.show_ending(true)}>
+      "Put the phone down"
+    </button>
   }
 }

@@ -1,4 +1,5 @@
 // What the soup and the floor did to the phone. None of it can be used.
+import ./keys
 
 const key_rows: List<Text> = ["QWERTYUIOP", "ASDFGHJKL", "ZXCVBNM"]
 const lost_keys = "RTGHJVBN"
@@ -10,6 +11,7 @@ pub view DeadKeyboard() {
     preserveAspectRatio="xMidYMin slice"
     role="img"
     aria-label="The keyboard is dead"
+    on.pointerdown={keys.mourn_keyboard()}
   >
     for row, letters in key_rows key row {
       for column, letter in letters.bytes key column {

@@ -1,6 +1,8 @@
 // The screen on which a week is played.
 import widgets/dialog
+import widgets/toasts
 import ../rules/week { Week }
+import ./keys
 import ./note { StickyNote }
 import ./people { People }
 import ./phone { Phone }
@@ -9,7 +11,7 @@ import ./race { Race }
 import ./toolbar { Toolbar }
 
 pub view Desk(week: Week) {
-  <div class="desk">
+  <div class="desk" on.keydown={keys.press(event)}>
     <header>
       <h1>"Suggested Replies Only"</h1>
       <Toolbar week={week}/>
@@ -28,5 +30,6 @@ pub view Desk(week: Week) {
       <div class="left"><People week={week}/></div>
     </main>
     <dialog.ConfirmDialog/>
+    <toasts.ToastList/>
   </div>
 }

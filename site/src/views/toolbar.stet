@@ -4,12 +4,17 @@ import widgets/menus
 import ../game
 import ../rules/week { Week }
 import ../story/scene { Day }
+import ./help { Help }
 import ./phrasebook { Phrasebook }
 
 pub view Toolbar(week: Week) {
+  var shows_help = false
   var shows_phrasebook = false
 
   <div class="toolbar">
+    <button class="ghost" aria-label="How to play" on.click={@shows_help = true}>
+      <Icon name={icons.circle_question_mark}/><span class="wide-only">"How to play"</span>
+    </button>
     <button class="ghost" aria-label="Phrasebook" on.click={@shows_phrasebook = true}>
       <Icon name={icons.book_open}/><span class="wide-only">"Phrasebook"</span>
     </button>
@@ -23,6 +28,9 @@ pub view Toolbar(week: Week) {
       <menus.MenuItem on.click={ask_to_start_over()}>"Choose another sentence"</menus.MenuItem>
     </menus.Menu>
   </div>
+  if @shows_help {
+    <Drawer title="How to play" on.close={@shows_help = false}><Help/></Drawer>
+  }
   if @shows_phrasebook {
     <Drawer title="Phrasebook" on.close={@shows_phrasebook = false}><Phrasebook/></Drawer>
   }

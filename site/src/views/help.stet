@@ -1,0 +1,31 @@
+import widgets/shortcuts
+import ../rules/phrases { Habit }
+import ../rules/ranking { points_per_use }
+import ./habit { HabitTag }
+import ./keys
+
+pub view Help() {
+  <div class="help">
+    <h3>"Answer everyone, every day"</h3>
+    <p>
+      "A message is four taps. Answer the three chats in any order, and then sleep. You can delete a phrase and try another way, since the phone only learns from what you send."
+    </p>
+    <h3>"Everything you send becomes a habit"</h3>
+    <p class="row">
+      for habit in Habit.all { <HabitTag habit={habit}/> }
+    </p>
+    <p>
+      "Sending a phrase gives it {points_per_use} points, and gives 1 point to every other phrase of its habit, in all three chats. Of the phrases that could come next, the three with the most points are suggested. A tie goes to the habit that's first above."
+    </p>
+    <h3>"Practice for Sunday"</h3>
+    <p>
+      "Sunday ends with one big question, and the note has your answer. Its middle two phrases carry the meaning. You can practice a phrase without meaning it: “I won't let you down” teaches the phone “I won't”."
+    </p>
+    <p>
+      "There's a star for getting the meaning across, one for saying it word for word, and one for leaving nobody wary or cold."
+    </p>
+    <h3>"Keys"</h3>
+    <shortcuts.Sheet commands={keys.commands}/>
+    <p>"Once a sentence is whole, Enter sends it."</p>
+  </div>
+}
