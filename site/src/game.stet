@@ -86,6 +86,9 @@ pub fn send() {
 
   @chosen_chat = to
   @draft.clear()
+
+  // The messages are in a reversed column, whose scroll position counts from the newest.
+  Window.scroll("messages", 0, 0)
   lines = chat.lines((@current else return).thread(to))
   mine = lines.find_last_where(line => line is :mine(_)) else return
   deliver(to, lines.size - mine - 1)

@@ -9,3 +9,7 @@
 
 .crack { fill: none; stroke: #fff; stroke-opacity: 0.45; stroke-width: 0.8; stroke-linejoin: bevel; }
 .cracks { position: absolute; inset: 0; width: 100%; height: 100%; opacity: 0.45; pointer-events: none; }
+
+@media (max-width: 760px) {
+  .keyboard { height: clamp(34px, 100svh - 740px, 100px); }
+}

@@ -13,13 +13,14 @@ import ./toolbar { Toolbar }
 pub view Desk(week: Week) {
   <div class="desk" on.keydown={keys.press(event)}>
     <header>
-      <h1>"Suggested Replies Only"</h1>
+      // Taking the focus also scrolls back to the top, from wherever the last screen was left.
+      <h1 tabindex="-1" autofocus>"Suggested Replies Only"</h1>
       <Toolbar week={week}/>
     </header>
     <main>
-      <div class="note"><StickyNote contact={week.important}/></div>
-      <div class="middle"><Phone week={week}/></div>
-      <div class="right">
+      <div class="note-area"><StickyNote contact={week.important}/></div>
+      <div class="phone-area"><Phone week={week}/></div>
+      <div class="workings">
         <Race/>
         <section class="panel learned">
           <h2>"What the phone has learned"</h2>
@@ -27,7 +28,7 @@ pub view Desk(week: Week) {
           <Strengths week={week}/>
         </section>
       </div>
-      <div class="left"><People week={week}/></div>
+      <div class="people-area"><People week={week}/></div>
     </main>
     <dialog.ConfirmDialog/>
     <toasts.ToastList/>

@@ -32,7 +32,7 @@ pub view StickyNote(contact: Contact) {
 }
 
 view NoteLine(standing: Standing) {
-  <li class.ready={standing.is_suggested()}>
+  <li class="habit-{standing.phrase.habit.name}" class.ready={standing.is_suggested()}>
     <HabitDot habit={standing.phrase.habit}/>
     <span class="words">{standing.phrase.words}</span>
     <span class="standing">

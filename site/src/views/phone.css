@@ -38,3 +38,10 @@
 
 .unanswered { width: 8px; height: 8px; border-radius: 50%; background: #ff6b5a; }
 .chat { display: flex; flex: 1; flex-direction: column; min-height: 0; margin: 0; padding: 0; }
+
+@media (max-width: 760px) {
+  .phone { padding: 5px; border-radius: 28px; }
+  .screen { border-radius: 23px; }
+  .status-bar { padding-top: 6px; }
+  .chats :global([role="tab"]) { height: 44px; }
+}

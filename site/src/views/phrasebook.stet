@@ -4,7 +4,7 @@ import extra/data_table { DataTable }
 import ../game
 import ../rules/phrases { Phrase }
 import ../rules/ranking
-import ./habit { HabitTag }
+import ./habit { HabitDot }
 
 data Entry { phrase: Phrase, words: Text, habit: Text, sent: Int, score: Int }
 Entry is fields.Fields
@@ -24,7 +24,7 @@ pub view Phrasebook() {
   live columns = [
     data_table.column("words", "Phrase"),
     data_table.column("habit", "Habit", filter: true),
-    data_table.column("sent", "Times sent", numeric: true),
+    data_table.column("sent", "Sent", numeric: true),
     data_table.column("score", "Score", numeric: true),
   ]
   live table = data_table.table(@entries, row => row.phrase.name, @columns, default_sort: "-score")
@@ -32,7 +32,8 @@ pub view Phrasebook() {
   <DataTable table={@table} label="Phrases" cards={false}>
     view cell(row, field) {
       if field == "habit" {
-        <HabitTag habit={row.phrase.habit}/>
+        <HabitDot habit={row.phrase.habit}/>
+        <span class="habit-name">{row.habit}</span>
       } else {
         {@table.cell_text(row, field)}
       }

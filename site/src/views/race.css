@@ -6,7 +6,7 @@ li { display: flex; align-items: center; gap: 8px; height: 28px; margin: 0; font
 .crowded-out .words { color: var(--muted-foreground); }
 .score { width: 1.8em; font-variant-numeric: tabular-nums; font-weight: 650; text-align: right; }
 
-li > svg { flex: 1; min-width: 0; height: 12px; border-radius: 3px; }
+li > svg { flex: 1; width: 0; height: 12px; border-radius: 3px; }
 rect { fill: var(--habit); }
 .total { opacity: 0.4; }
 

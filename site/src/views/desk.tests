@@ -1,0 +1,35 @@
+import test_tabs { css, open_tab }
+import ../playing { resume_at_last_question, say_whatever }
+import ../rules/players { play }
+
+test "every screen fits its window, even when the scores are at their highest" with test_tabs {
+  set_time_limit(2m)
+  (width, height) = each((360, 680), (800, 700), (1140, 660))
+  tab = resume_at_last_question(play(:boss, :lazy, 0))
+  tab.resize(width, height)
+  expect not tab.overflows_horizontally(css("html"))
+  expect not tab.overflows_horizontally(css(".note ol"))
+  bar = tab.bounding_box(css(".composer .bar"))
+  expect bar.y + bar.height <= F64(height)
+
+  say_whatever(tab)
+  tab.click("Put the phone down")
+  expect not tab.overflows_horizontally(css("html"))
+  tab.click("Live another week")
+  expect not tab.overflows_horizontally(css("html"))
+}
+
+test "on a phone, a week starts at the top of the page" with test_tabs {
+  tab = open_tab("/")
+  tab.resize(360, 680)
+  tab.click("Play for Jules")
+  expect tab.bounding_box(css(".note")).y >= 0.0
+}
+
+test "sending a message scrolls the chat back to its end" with test_tabs {
+  tab = resume_at_last_question(play(:boss, :lazy, 0))
+  tab.scroll_by(css(".scroller"), 0, -600)
+  say_whatever(tab)
+  last = tab.bounding_box(css(".bubble:last-child"))
+  expect last.y + last.height <= tab.bounding_box(css(".composer")).y
+}
