@@ -38,6 +38,7 @@ pub live question: Question? = if @is_typing {
 pub live bar: List<Phrase> =
   @question.map(asked => ranking.suggestions(@said, asked, @draft)) else []
 
+pub live is_big_moment = @question?.is_the_big_one() else false
 pub live can_send = @draft.size == sentence_size
 
 fn is_waiting(contact: Contact) -> Bool { @current?.is_waiting(contact) else false }

@@ -7,8 +7,10 @@
 // The stem and its completion carry the meaning. The opener and the ending only set the tone.
 import ./phrases { Phrase }
 
-// The last three are asked only on Sunday.
 pub type Question = favor | invitation | check_in | opinion | reproach | ultimatum | worry | heart
+
+// Whether this is the question that ends a week.
+pub fn Question.is_the_big_one(self) -> Bool { self is :ultimatum | :worry | :heart }
 
 // What an answer comes down to. To a reproach, `yes` owns up and `no` denies it.
 pub type Gist = yes | no | dodge

@@ -53,7 +53,7 @@ fn Memory.hear(edit self, scene: Scene, answer: Sentence) -> Text? {
   @answered.push(Answered { day: scene.day, answer })
 
   // Last week was ordinary, and Sunday's question is too serious for a quip.
-  if scene.day == :last_week or scene.question is :ultimatum | :worry | :heart { return none }
+  if scene.day == :last_week or scene.question.is_the_big_one() { return none }
   if twin is some(day) { return remarks.on_repeat(@contact, day) }
   if @notice_habit() is some(remark) { return remark }
   @notice_phrase(answer)

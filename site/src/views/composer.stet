@@ -6,14 +6,17 @@ import ../rules/week { Week }
 import ../story/scene { Day }
 import ./habit { HabitIcon, Phrases }
 
+fn placeholder() -> Str {
+  if game.is_big_moment { return "This is the one" }
+  if game.question is none { "Nothing to answer" } else { "Tap a suggestion" }
+}
+
 pub view Composer(week: Week) {
   <div class="composer" tabindex="-1">
     <div class="entry">
       <p class="draft" aria-live="polite">
         if game.draft.is_empty() {
-          <span class="placeholder">
-            if game.question is none { "Nothing to answer" } else { "Tap a suggestion" }
-          </span>
+          <span class="placeholder">{placeholder()}</span>
         }
         <Phrases draft={game.draft}/>
       </p>

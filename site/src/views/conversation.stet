@@ -5,7 +5,13 @@ import ./habit { Phrases }
 pub view Conversation(week: Week) {
   live lines = game.arrived_lines(week)
 
-  <div id="messages" class="scroller" tabindex="0" role="log" aria-label="Messages with {game.open_chat.title}">
+  <div
+    id="messages"
+    class="scroller"
+    tabindex="0"
+    role="log"
+    aria-label="Messages with {game.open_chat.title}"
+  >
     <div class="lines">
       for at, line in @lines key at {
         match line {

@@ -18,7 +18,7 @@ pub view Desk(week: Week) {
       <Toolbar week={week}/>
     </header>
     <main>
-      <div class="note-area"><StickyNote contact={week.important}/></div>
+      <div class="note-area"><StickyNote week={week}/></div>
       <div class="phone-area"><Phone week={week}/></div>
       <div class="workings">
         <Race/>

@@ -2,32 +2,45 @@
 import icons { Icon }
 import ../game
 import ../rules/sunday { Standing }
+import ../rules/week { Week }
 import ../story/scene { Contact }
 import ./habit { HabitDot }
 
 table tip(contact: Contact) -> Str {
   :boss       => "“I'm not” is always on offer when someone asks how you are, and it's Firm too."
-  :mom        => "“I admit” is always on offer when someone wants an explanation, and it's Heartfelt too."
+  :mom        => "However a dodge begins, it can always end on something Heartfelt."
   :sweetheart => "Flirting helps the first phrase, but too much of it will bury the third."
 }
 
-pub view StickyNote(contact: Contact) {
-  live forecast = sunday.note(contact).forecast(game.said)
+fn summary(week: Week, missing: Int) -> Text {
+  phrases = missing.with_noun("phrase", "phrases")
+  if week.is_over() { return "It's been said, one way or another." }
+  if week.thread(week.important).open_scene()?.question.is_the_big_one() else false {
+    return if missing == 0 {
+      "It's time. It's all there."
+    } else {
+      "It's time, and you're missing {phrases}. Get as close as you can."
+    }
+  }
+
+  if missing == 0 {
+    return "If you were asked now, you could say it. Keep it that way."
+  }
+
+  "If you were asked now, {phrases} would be crowded out. Practice these, or their colors, in any chat."
+}
+
+pub view StickyNote(week: Week) {
+  live forecast = sunday.note(week.important).forecast(game.said)
   live missing = @forecast.count(standing => not standing.is_suggested())
 
   <section class="note sticky">
-    <h2>"On Sunday, tell {contact.title}:"</h2>
+    <h2>"On Sunday, tell {week.important.title}:"</h2>
     <ol>
       for standing in @forecast key standing.phrase { <NoteLine standing={standing}/> }
     </ol>
-    <p class="summary" role="status">
-      if @missing == 0 {
-        "If it were Sunday now, you could say it. Keep it that way."
-      } else {
-        "If it were Sunday now, {@missing.with_noun("phrase", "phrases")} would be crowded out. Send them, or their color, in any chat."
-      }
-    </p>
-    <details><summary>"Stuck?"</summary>{tip(contact)}</details>
+    <p class="summary" role="status">{summary(week, @missing)}</p>
+    <details><summary>"Stuck?"</summary>{tip(week.important)}</details>
   </section>
 }
 

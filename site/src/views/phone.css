@@ -7,6 +7,8 @@
   box-shadow: 0 0 0 1px #000, 0 30px 50px -20px #3a1a0999;
 }
 
+.phone.glowing { box-shadow: 0 0 0 1px #000, 0 0 70px 8px #ffb347aa; transition: box-shadow 2s; }
+
 .screen {
   --screen-raised: #302b3c;
   --screen-muted: #a59fb5;
@@ -38,6 +40,23 @@
 
 .unanswered { width: 8px; height: 8px; border-radius: 50%; background: #ff6b5a; }
 .chat { display: flex; flex: 1; flex-direction: column; min-height: 0; margin: 0; padding: 0; }
+
+/* Each day begins with a lock screen that fades by itself, and never takes a tap. */
+.morning {
+  position: absolute;
+  inset: 0;
+  display: grid;
+  place-content: center;
+  background: linear-gradient(#221c3d, #6b3d6e 60%, #e8845c);
+  text-align: center;
+  opacity: 0;
+  pointer-events: none;
+  animation: wake 1.5s ease-in;
+}
+
+.morning strong { font: italic 600 2.8rem var(--font-heading); }
+
+@keyframes wake { from, 65% { opacity: 1; } }
 
 @media (max-width: 760px) {
   .phone { padding: 5px; border-radius: 28px; }

@@ -3,14 +3,23 @@ import widgets/tabs
 import ../game
 import ../rules/week { Week }
 import ../story/mood
-import ../story/scene { Contact }
+import ../story/scene { Contact, Day }
 import ./composer { Composer }
 import ./conversation { Conversation }
 import ./damage { Cracks, DeadKeyboard }
 import ./portrait { Portrait }
 
+fn countdown(day: Day) -> Text {
+  days_left = Int(Day.sunday) - Int(day)
+  if days_left == 0 {
+    "Here it comes."
+  } else {
+    "{days_left.with_noun("day", "days")} until Sunday"
+  }
+}
+
 pub view Phone(week: Week) {
-  <section class="phone" aria-label="Your phone">
+  <section class="phone" class.glowing={game.is_big_moment} aria-label="Your phone">
     <div class="screen dark">
       <div class="status-bar">
         <h2 class="today">{week.day.title}</h2>
@@ -38,6 +47,10 @@ pub view Phone(week: Week) {
         <Composer week={week}/>
       </tabs.Panel>
       <DeadKeyboard/>
+      <div class="morning" key={week.day} aria-hidden="true">
+        <strong>{week.day.title}</strong>
+        {countdown(week.day)}
+      </div>
       <Cracks/>
     </div>
   </section>
