@@ -34,6 +34,7 @@ pub const scenes: List<Scene> = [
       },
       Recall { day: :monday, gist: :no, line: "Colin took the accounts. He's lying down now." },
     ],
+    photo: :mug,
     asks: ["New slogan. Wrote it myself. “Pembrook Labels: We Stick Around.”", "Like it?"],
     hoped_for: :yes,
     yes: "Good, because I've ordered 400 mugs.",

@@ -3,11 +3,11 @@ import ../rules/phrases { Habit, Phrase }
 import ../rules/sentence { Sentence }
 import ./mood
 import ./remarks
-import ./scene { Contact, Day, Scene }
+import ./scene { Contact, Day, Photo, Scene }
 import ./script
 import ./thread { Thread }
 
-pub type Line = heading(Day) | theirs(Text) | mine(Sentence)
+pub type Line = heading(Day) | theirs(Text) | photo(Photo) | mine(Sentence)
 
 // A contact speaks up when this many openers and endings have come from one habit.
 const pattern_size = 5
@@ -28,7 +28,9 @@ pub fn lines(thread: Thread) -> List<Line> {
     answer: read Sentence? = thread.answers.get(at)
     if answer is none and thread.open_scene() is none { break }
     if not shown.has(:heading(scene.day)) { shown.push(:heading(scene.day)) }
-    for line in memory.recollections(scene) + scene.asks { shown.push(:theirs(line)) }
+    for line in memory.recollections(scene) { shown.push(:theirs(line)) }
+    if scene.photo is some(photo) { shown.push(:photo(photo)) }
+    for line in scene.asks { shown.push(:theirs(line)) }
 
     sent = answer else break
     shown.push(:mine(sent))

@@ -6,6 +6,7 @@ fn chat(contact: Contact, last_day: Day, drafts: List<List<Phrase>>) -> List<Tex
   lines(thread_of(contact, last_day, drafts)).map(line => match line {
     :heading(day) => "# {day.title}"
     :theirs(text) => text
+    :photo(photo) => "[{photo.name}]"
     :mine(answer) => "> {answer.text()}"
   })
 }
@@ -24,6 +25,7 @@ test "the boss remarks on the worst phrase, replies to the meaning, and recalls 
     "Huh. I didn't know you could do that. I'll ask Colin.",
     "# Tuesday",
     "Colin took the accounts. He's lying down now.",
+    "[mug]",
     "New slogan. Wrote it myself. “Pembrook Labels: We Stick Around.”",
     "Like it?",
   ]

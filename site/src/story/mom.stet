@@ -46,6 +46,7 @@ pub const scenes: List<Scene> = [
       },
       Recall { day: :tuesday, gist: :no, line: "I fixed the printer myself. It wanted paper." },
     ],
+    photo: :salmon_room,
     asks: ["I've painted your old room! The color is called Assertive Salmon.", "Do you like it?"],
     hoped_for: :no,
     yes: "That's kind. I've kept your bed where it was. No reason.",
@@ -83,6 +84,7 @@ pub const scenes: List<Scene> = [
         line: "I've been giving your room a second coat of salmon.",
       },
     ],
+    photo: :lighthouse,
     asks: [
       "Look what I found. You, age six, as a lighthouse. You told everyone just how you felt in those days.",
       "Isn't it a good picture?",

@@ -22,6 +22,14 @@ pub table Day | title: Str {
   sunday      | "Sunday"
 }
 
+pub table Photo | description: Str {
+  octopus       | "An orange octopus, waving"
+  mug           | "A mug that says WE STICK AROUND, crookedly"
+  salmon_room   | "A very pink bedroom, and part of a thumb"
+  lighthouse    | "A cross child in a cardboard lighthouse"
+  house         | "A small yellow house by a gray sea"
+}
+
 // A line that comes before a scene, if the contact got this answer on an earlier day.
 pub data Recall { day: Day, gist: Gist, line: Text }
 
@@ -30,6 +38,7 @@ pub data Scene {
   day: Day,
   question: Question,
   recalls: List<Recall> = [],
+  photo: Photo? = none,
   asks: List<Text>,
   hoped_for: Gist,
   yes: Text,

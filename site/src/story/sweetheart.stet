@@ -14,6 +14,7 @@ pub const scenes: List<Scene> = [
   Scene {
     day: :monday,
     question: :invitation,
+    photo: :octopus,
     asks: [
       "i still feel bad about the soup",
       "come to the aquarium after closing? kevin the octopus wants to meet you",
@@ -95,6 +96,7 @@ pub const scenes: List<Scene> = [
       },
       Recall { day: :friday, gist: :no, line: "i thought about it by myself. do not recommend" },
     ],
+    photo: :house,
     asks: ["this is the place they'd give me. sea view. 1,200 miles away", "do you like it?"],
     hoped_for: :no,
     yes: "oh. yeah. it's nice, isn't it",

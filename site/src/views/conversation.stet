@@ -1,6 +1,7 @@
 import ../game
 import ../rules/week { Week }
 import ./habit { Phrases }
+import ./snapshot { Snapshot }
 
 pub view Conversation(week: Week) {
   live lines = game.arrived_lines(week)
@@ -17,6 +18,7 @@ pub view Conversation(week: Week) {
         match line {
           :heading(day) => <h3>{day.title}</h3>
           :theirs(text) => <p class="bubble theirs">{text}</p>
+          :photo(photo) => <Snapshot photo={photo}/>
           :mine(answer) => <p class="bubble mine"><Phrases draft={answer.phrases}/></p>
         }
       }
