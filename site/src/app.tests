@@ -88,3 +88,9 @@ test "two tabs can't both answer the same question" {
   expect other.texts(css(".mine")) == tab.texts(css(".mine"))
   expect tab.count(css(".mine")) == 2
 }
+
+test "random clicks, keys and reloads never break the page" {
+  set_time_limit(2m)
+  tab = begin(each("Gordon", "Mom", "Jules"))
+  tab.run_random_steps(80)
+}

@@ -1,4 +1,4 @@
-import test_tabs { css, open_tab }
+import test_tabs { css, open_tab, wait }
 import ../playing { resume_at_last_question, say_whatever }
 import ../rules/players { play }
 
@@ -15,6 +15,7 @@ test "every screen fits its window, even when the scores are at their highest" w
   say_whatever(tab)
   tab.click("Put the phone down")
   expect not tab.overflows_horizontally(css("html"))
+  wait(1s)
   tab.click("Live another week")
   expect not tab.overflows_horizontally(css("html"))
 }

@@ -51,6 +51,13 @@ pub view Ending(week: Week, outcome: Outcome) {
 
 view Result(week: Week, outcome: Outcome) {
   var copy_notice = ""
+  var has_settled = false
+
+  // The second half of a double click could otherwise land on the button that clears the week.
+  task settle {
+    await sleep(600ms)
+    @has_settled = true
+  }
 
   action copy_summary() {
     skip if running
@@ -87,7 +94,9 @@ view Result(week: Week, outcome: Outcome) {
       }
     </ul>
     <div class="row">
-      <button class="primary" on.click={game.start_over(none)}>"Live another week"</button>
+      <button class="primary" disabled={not @has_settled} on.click={game.start_over(none)}>
+        "Live another week"
+      </button>
       <button on.click={game.show_ending(false)}>"Reread the chats"</button>
       <button on.click={copy_summary()}><Icon name={icons.copy_icon}/>"Copy my week"</button>
     </div>

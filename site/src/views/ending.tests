@@ -1,4 +1,4 @@
-import test_tabs { css }
+import test_tabs { css, wait }
 import ../playing { begin, last_bubble, open_chat, resume_at_last_question, say, say_whatever }
 import ../rules/players { play }
 
@@ -24,6 +24,8 @@ test "a week of practice, tap by tap, earns all three stars" {
   expect tab.has_text(css(".epilogue"), "with a second lasagna")
   expect tab.count(css(".meant")) == 0
 
+  expect tab.is_disabled("Live another week")
+  wait(1s)
   tab.click("Live another week")
   expect tab.count(css(".told")) == 1 and tab.count(css(".choice:nth-child(2) .told")) == 1
 }
