@@ -110,13 +110,3 @@ pub table Phrase    | words: Str              | habit: Habit {
 }
 
 pub Phrase is Json
-
-// The phrase without the punctuation at its end, for quoting it in another sentence.
-pub fn Phrase.bare_words(self) -> Str {
-  @words.strip_suffix(",") else @words.strip_suffix(".") else @words.strip_suffix("?") else @words
-}
-
-expect Phrase.tiger.bare_words() == "Ooh, tiger"
-expect Phrase.if_thats_okay.bare_words() == "if that's okay"
-expect Phrase.kind_regards.bare_words() == "kind regards"
-expect Phrase.i_wont.bare_words() == "I won't"

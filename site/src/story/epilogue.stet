@@ -7,7 +7,7 @@ pub table after_sunday(contact: Contact, was_said: Bool, is_strained: Bool) -> S
   :boss       | true  | true  => "Your weekends are your own. After the week you've given Gordon, your weekdays may soon be too. You update your résumé in the park, and find that you don't mind."
   :boss       | false | false => "The lanyard is surprisingly heavy. Gordon tells everyone that you're his rock, and every Saturday, like a rock, there you are."
   :boss       | false | true  => "You are now Weekend Lead, and also under review. The review is held on weekends."
-  :mom        | true  | false => "She's there in forty minutes, with a second lasagna. You talk until it's dark. Nothing is fixed yet, but now there are two of you who know."
+  :mom        | true  | false => "She's there in forty minutes, with a lasagna. You talk until it's dark. Nothing is fixed yet, but now there are two of you who know."
   :mom        | true  | true  => "She comes at once. She says that it explains a very strange week of messages, and reads several aloud. You laugh, and then the other thing, and she stays."
   :mom        | false | false => "She sends a picture of the cat, and you send nothing back, because there's no suggestion for it. She'll ask again at Thanksgiving. She keeps the bed made."
   :mom        | false | true  => "She tells Carol that you're doing very well, apparently. Then she sits for a while in the salmon room, with her phone face up."

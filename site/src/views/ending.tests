@@ -21,7 +21,7 @@ test "a week of practice, tap by tap, earns all three stars" {
   expect tab.texts(css("h1")) == ["You said it."]
   expect tab.texts(css(".last-words")) == ["Honestly, I'm not okay, and I miss you."]
   expect tab.texts(css(".earned")) == ["Said it", "Word for word", "No hard feelings"]
-  expect tab.has_text(css(".epilogue"), "with a second lasagna")
+  expect tab.has_text(css(".epilogue"), "with a lasagna")
   expect tab.count(css(".meant")) == 0
 
   expect tab.is_disabled("Live another week")

@@ -36,7 +36,7 @@ pub view Quilt(week: Week) {
   </svg>
 }
 
-view Column(x: Int, message: Message?) {
+view Column(x: Int, message: read Message?) {
   <g>
     if message is some(sent) {
       <title>"To {sent.to.title}: {sent.sentence.text()}"</title>
