@@ -1,4 +1,4 @@
-import test_tabs { css, open_tab, wait }
+import test_tabs { css, open_tab, role, wait }
 import ./playing {
   bar, begin, compose, drift_through_day, last_bubble, open_chat, say, say_whatever,
 }
@@ -71,6 +71,9 @@ test "answering someone else while a reply is being typed loses nothing" {
 test "a day ends once everyone is answered, and a reload keeps the week" {
   tab = begin("Mom")
   drift_through_day(tab)
+  expect tab.has_text(css(".morning"), "5 days until Sunday")
+  expect tab.is_visible(role(:img, "A mug that says WE STICK AROUND, crookedly"))
+  expect tab.texts(css(".snapshot text")) == ["WE STICK", "AROUND"]
   say_whatever(tab)
   tab.reload()
   expect tab.texts(css(".today")) == ["Tuesday"]

@@ -69,3 +69,8 @@ test "all three stars can be earned, whomever Sunday is for" {
     List.filled_by(40, seed => outcome(play(important, :tactful, u64(seed)))).filter_map(it => it)
   expect outcomes.any(found => Star.all.all(star => found.has_earned(star)))
 }
+
+test "a phrase that would win the tie only has to draw level" {
+  expect note(:boss).standing([:sorry, :you], 0)
+    == Standing { phrase: :with_respect, place: 5, shortfall: 1 }
+}

@@ -71,3 +71,10 @@ test "a week of apologies ends with a lanyard" {
   tab.click("Reread the chats")
   expect last_bubble(tab) == "Knew I could count on you. See you in twenty minutes."
 }
+
+test "the epilogue is harsher when the week has put the contact off" {
+  tab = resume_at_last_question(play(:sweetheart, :lazy, 0))
+  say_whatever(tab)
+  tab.click("Put the phone down")
+  expect tab.has_text(css(".epilogue"), "before the bench has gone cold")
+}

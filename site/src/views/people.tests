@@ -8,6 +8,10 @@ test "each person's mood follows their own chat" with test_tabs {
   // Gordon starts at 2, and gives 1 for the yes and -2 for each of the two flirtations.
   say(tab, "Ooh, tiger,|I'll|do it|gorgeous.")
   expect tab.texts(css(".mood")) == ["Wary", "Steady", "Steady"]
+  for place in [".people li", "[role=tab]"] {
+    expect tab.attribute(css("{place}:nth-child(1) .mouth"), "d") == "M27 41q5 -1 10 0"
+    expect tab.attribute(css("{place}:nth-child(2) .mouth"), "d") == "M27 41q5 3 10 0"
+  }
 }
 
 test "what each person likes and minds is listed" with test_tabs {

@@ -11,6 +11,7 @@ test "the ranking shows every continuation's score, and its top three are the ba
   expect tab.texts(css(".race .score")) == ["10", "2", "2", "1"]
   expect tab.attribute(css(".on-bar li:first-child .own"), "width") == "6"
   expect tab.attribute(css(".on-bar li:first-child .total"), "width") == "10"
+  expect tab.attribute(css(".crowded-out li > svg"), "viewBox") == "0 0 10 1"
 
   compose(tab, "Sorry,")
   expect tab.texts(css(".on-bar .words")) == bar(tab)
