@@ -53,6 +53,9 @@ h2 { font-family: var(--font-heading); letter-spacing: 0; }
   rotate: 2deg;
 }
 
+/* At the bottom, a toast would cover the suggestions on a phone. */
+.toasts { --toasts-inset: 12px 12px auto auto; }
+
 @media (prefers-reduced-motion: reduce) {
   *, ::before, ::after { animation: none !important; transition: none !important; }
 }
