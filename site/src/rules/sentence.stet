@@ -20,11 +20,23 @@ pub fn continuations(question: Question, draft: [Phrase]) -> List<Phrase> {
 
 // Whether each phrase may follow the ones before it. The draft doesn't have to be finished.
 pub fn is_grammatical(question: Question, draft: [Phrase]) -> Bool {
+  claim result == every at in 0..draft.size { continuations(question, draft[..at]).has(draft[at]) }
+
   for at, phrase in draft {
     if not continuations(question, draft[..at]).has(phrase) { return false }
   }
 
   true
+}
+
+// Whether the grammar lists this clause under this meaning.
+spec fn means(question: Question, stem: Phrase, completion: Phrase, gist: Gist) -> Bool {
+  listed = grammar.completions(question, stem)
+  match gist {
+    :yes => listed.yes.has(completion)
+    :no => listed.no.has(completion)
+    :dodge => listed.dodge.has(completion)
+  }
 }
 
 // A whole, grammatical answer. Only `understand` can make one.
@@ -33,7 +45,13 @@ pub type Sentence { pub readonly phrases: List<Phrase>, pub readonly gist: Gist 
 
 pub fn understand(question: Question, draft: [Phrase]) -> Sentence? {
   claim (result is not none) == (draft.size == sentence_size and is_grammatical(question, draft))
-  claim if result is some(sentence) { sentence.phrases == draft }
+  claim if result is some(sentence) {
+    sentence.phrases == draft
+      and grammar.openers(question).has(draft[0])
+      and grammar.stems(question).has(draft[1])
+      and means(question, draft[1], draft[2], sentence.gist)
+      and grammar.endings(sentence.gist).has(draft[3])
+  }
 
   [_, stem, completion, _] = draft else return none
   if not is_grammatical(question, draft) { return none }
@@ -44,6 +62,34 @@ pub fn understand(question: Question, draft: [Phrase]) -> Sentence? {
 pub proof fn always_continues(question: Question, draft: [Phrase]) {
   require is_grammatical(question, draft) and draft.size < sentence_size
   claim continuations(question, draft).size >= 3
+}
+
+// No clause is ambiguous, so a sentence means the same however it opens and ends.
+pub proof fn has_one_meaning(question: Question, stem: Phrase, completion: Phrase) {
+  claim every one: Gist {
+    every other: Gist {
+      if means(question, stem, completion, one) and means(question, stem, completion, other) {
+        one == other
+      }
+    }
+  }
+}
+
+spec fn are_opposites(stem: Phrase, other: Phrase) -> Bool {
+  match stem {
+    :i_will | :i_should | :id_love_to => other is :i_wont | :i_cant | :id_hate_to
+    :im_probably | :i_remain => other == :im_not
+    else => false
+  }
+}
+
+// Nobody who says "I won't do it" is taken to have said "I'll do it", and likewise for the other
+// stems that contradict each other.
+pub proof fn opposites_differ(question: Question, stem: Phrase, other: Phrase, completion: Phrase) {
+  require are_opposites(stem, other)
+  claim every gist: Gist {
+    not (means(question, stem, completion, gist) and means(question, other, completion, gist))
+  }
 }
 
 // The phrases that set a sentence's tone, which are its opener and its ending.
