@@ -45,6 +45,11 @@ pub fn suggestions(said: [Phrase], question: Question, draft: [Phrase]) -> List<
     every earlier in 0..later { not outranks(said, result[later], result[earlier]) }
   }
 
+  // No button is wasted on a phrase that's already there.
+  claim every later in 0..result.size {
+    every earlier in 0..later { result[earlier] != result[later] }
+  }
+
   claim every hidden in candidates {
     result.has(hidden) or every shown in result { outranks(said, shown, hidden) }
   }
@@ -56,6 +61,8 @@ pub fn suggestions(said: [Phrase], question: Question, draft: [Phrase]) -> List<
 
 // Whether the draft could have been made by tapping suggestions, and nothing else.
 pub fn is_suggested(said: [Phrase], question: Question, draft: [Phrase]) -> Bool {
+  claim result
+    == every at in 0..draft.size { suggestions(said, question, draft[..at]).has(draft[at]) }
   claim if result { is_grammatical(question, draft) }
 
   for at, phrase in draft {
@@ -76,6 +83,13 @@ pub proof fn never_stranded(said: [Phrase], question: Question, draft: [Phrase])
   }
 
   if draft.size < sentence_size { sentence.always_continues(question, draft) }
+}
+
+// Tapping any suggestion, or deleting the last phrase, leaves a draft that the phone accepts.
+pub proof fn taps_are_accepted(said: [Phrase], question: Question, draft: [Phrase], tap: Phrase) {
+  require draft.size < sentence_size
+  claim is_suggested(said, question, draft + [tap])
+    == (is_suggested(said, question, draft) and suggestions(said, question, draft).has(tap))
 }
 
 // Practice is never wasted: it gains a phrase ground on every other, and most on other habits.

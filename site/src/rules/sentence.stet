@@ -6,6 +6,8 @@ pub const sentence_size = 4
 
 // The phrases that may come next. There are none once the sentence is whole.
 pub fn continuations(question: Question, draft: [Phrase]) -> List<Phrase> {
+  claim result.all_distinct(phrase => phrase)
+
   match draft {
     [] => grammar.openers(question)
     [_] => grammar.stems(question)

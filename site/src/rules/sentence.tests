@@ -51,3 +51,7 @@ test "every phrase is used in some sentence" {
   used = Question.all.flat_map(question => every_draft(question, sentence_size)).flat_map(it => it)
   expect Phrase.all.filter(phrase => not used.has(phrase)) == []
 }
+
+test "no two phrases read the same, so different suggestions look different" {
+  expect Set.of(Phrase.all.map(phrase => Text(phrase.words))).size == Phrase.all.size
+}
