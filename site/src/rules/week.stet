@@ -6,6 +6,8 @@ import ./phrases { Phrase }
 import ./ranking
 import ./sentence { Sentence, sentence_size }
 
+part proofs/week
+
 pub data Message { to: Contact, day: Day, sentence: Sentence }
 
 // `important` is the one contact who writes on Sunday.
@@ -33,9 +35,34 @@ fn last_weeks(to: Contact, phrases: [Phrase]) -> Message {
 }
 
 // Every phrase that's been sent, whoever it went to. This is what the phone learns from.
-pub fn Week.said(self) -> List<Phrase> { @sent.flat_map(message => message.sentence.phrases) }
+pub fn Week.said(self) -> List<Phrase> {
+  // Each phrase is here just as often as it was sent.
+  claim every phrase: Phrase {
+    result.count(other => other == phrase)
+      == @sent.sum(message => message.sentence.phrases.count(other => other == phrase))
+  }
+
+  proof counts_add_up(@sent)
+  @sent.flat_map(message => message.sentence.phrases)
+}
+
+// How many of these messages went to the contact.
+pub spec fn count_to(sent: [Message], contact: Contact) -> Int {
+  sent.count(message => message.to == contact)
+}
 
 pub fn Week.thread(self, contact: Contact) -> Thread {
+  claim result.contact == contact
+
+  // The nth answer is the nth message to this contact, and there are no others.
+  claim result.answers.size == count_to(@sent, contact)
+  claim every at, message in @sent {
+    if message.to == contact {
+      result.answers.get(count_to(@sent[..at], contact)) == message.sentence
+    }
+  }
+
+  proof filter_keeps_order(@sent, contact)
   Thread {
     contact,
     last_day: if @day == :sunday and contact != @important { :saturday } else { @day },
@@ -57,6 +84,15 @@ pub fn Week.send(edit self, to: Contact, draft: [Phrase]) -> Bool {
       and ranking.is_suggested(old @said(), scene.question, draft))
   claim if result { @said() == old @said() + draft } else { identical(self, old self) }
   claim if result { @thread(to).said() == old @thread(to).said() + draft }
+  claim @day == old @day and @important == old @important
+  claim if result {
+    @sent.last() is some(message)
+      and @sent == old @sent + [message]
+      and message.to == to
+      and message.day == @day
+      and old @thread(to).open_scene() is some(scene)
+      and sentence.understand(scene.question, draft) == message.sentence
+  }
 
   // Nobody else hears of it.
   claim every other: Contact { other == to or @thread(other) == old @thread(other) }
@@ -76,7 +112,7 @@ pub fn Week.send(edit self, to: Contact, draft: [Phrase]) -> Bool {
 pub fn Week.sleep(edit self) -> Bool {
   claim result == (old @day != :sunday and every contact: Contact { not old @is_waiting(contact) })
   claim Int(@day) == Int(old @day) + (if result { 1 } else { 0 })
-  claim @sent == old @sent
+  claim @sent == old @sent and @important == old @important
 
   if not @is_day_done() { return false }
   @day = Day.all.get(Int(@day) + 1) else return false
