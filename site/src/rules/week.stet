@@ -16,10 +16,50 @@ pub type Week {
   pub readonly day: Day,
   pub readonly sent: List<Message>,
 }
+  claim @day != :last_week
+  claim every message in @sent { Int(message.day) <= Int(@day) }
+
+  // Each contact has had one message on every earlier day, and no more than is due today.
+  claim every contact: Contact {
+    Int(@day) <= count_to(@sent, contact) <= due_by_tonight(@important, @day, contact)
+  }
+
+  // The nth message to a contact answers their nth scene, on that scene's day, and was made of the
+  // suggestions of that moment.
+  claim every at in 0..@sent.size { answers_its_scene(@sent[..at], @sent[at]) }
+
+  // Once Sunday's conversation has begun, nobody else gets a message.
+  claim if count_to(@sent, @important) > 7 { @sent.last()?.to == @important }
+
+  // Nothing that's been sent is changed or forgotten.
+  claim every method {
+    @important == old @important
+      and @sent.size >= old @sent.size
+      and @sent[..old @sent.size] == old @sent
+  }
+
+spec fn answers_its_scene(earlier: [Message], message: Message) -> Bool {
+  scene = script.scenes(message.to).get(count_to(earlier, message.to)) else return false
+  phrases = message.sentence.phrases
+  said = earlier.flat_map(other => other.sentence.phrases)
+  was_tapped = said.size <= Size.max_items() and ranking.is_suggested(said, scene.question, phrases)
+  scene.day == message.day
+    and sentence.understand(scene.question, phrases) == message.sentence
+    and (message.day == :last_week or was_tapped)
+}
+
+// How many messages the contact has had, counting last week's, once this day is done.
+pub spec fn due_by_tonight(important: Contact, day: Day, contact: Contact) -> Int {
+  if day != :sunday { return Int(day) + 1 }
+  if contact == important { 9 } else { 7 }
+}
 
 // The habits that you start with come from these three messages, which are there to read in the
 // chats.
 pub fn Week.new(important: Contact) -> Week {
+  claim result.important == important and result.day == :monday
+  claim every message in result.sent { message.day == :last_week }
+
   sent = [
     last_weeks(:boss, [:sorry, :i_will, :drop_everything, :kind_regards]),
     last_weeks(:mom, [:sorry, :im_probably, :just_tired, :i_miss_you]),
@@ -70,11 +110,25 @@ pub fn Week.thread(self, contact: Contact) -> Thread {
   }
 }
 
-pub fn Week.is_waiting(self, contact: Contact) -> Bool { @thread(contact).open_scene() is not none }
+pub fn Week.is_waiting(self, contact: Contact) -> Bool {
+  claim result == (count_to(@sent, contact) < due_by_tonight(@important, @day, contact))
+  claim if result and @day == :sunday { contact == @important }
+
+  @thread(contact).open_scene() is not none
+}
 
 pub fn Week.is_day_done(self) -> Bool { not Contact.all.any(contact => @is_waiting(contact)) }
 
-pub fn Week.is_over(self) -> Bool { @day == :sunday and @is_day_done() }
+pub fn Week.is_over(self) -> Bool {
+  // That's last week's three messages, and this week's twenty.
+  claim result == (@sent.size == 3 + 20)
+  claim if result {
+    @sent[22].to == @important and count_to(@sent[..22], @important) == 8
+  }
+
+  proof everyone_counts(@sent)
+  @day == :sunday and @is_day_done()
+}
 
 // Returns false, and sends nothing, unless the draft is a whole answer made of suggestions.
 pub fn Week.send(edit self, to: Contact, draft: [Phrase]) -> Bool {

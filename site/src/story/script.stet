@@ -2,10 +2,15 @@
 // scene.
 import ./boss
 import ./mom
-import ./scene { Contact, Scene }
+import ./scene { Contact, Day, Scene }
 import ./sweetheart
 
 pub fn scenes(contact: Contact) -> [Scene] {
+  // There's one from last week, one for each day, and then the big one.
+  claim result.size == 9
+  claim every at, scene in result { Int(scene.day) == min(at, Int(Day.sunday)) }
+  claim every at, scene in result { scene.question.is_the_big_one() == (at == 8) }
+
   match contact {
     :boss => boss.scenes
     :mom => mom.scenes

@@ -11,6 +11,10 @@ pub data Thread { contact: Contact, last_day: Day, answers: List<Sentence> }
 
 // The scene that's waiting for an answer, if there is one.
 pub fn Thread.open_scene(self) -> Scene? {
+  spec answered = @answers.size
+  claim (result is not none) == (answered < 9 and min(answered, Int(Day.sunday)) <= Int(@last_day))
+  claim if result is some(scene) { script.scenes(@contact).get(answered) == scene }
+
   next = try script.scenes(@contact).get(@answers.size)
   if Int(next.day) <= Int(@last_day) { next } else { none }
 }

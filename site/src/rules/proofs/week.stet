@@ -38,3 +38,9 @@ proof fn keeps_its_place(sent: [Message], contact: Contact, at: Int) {
   prove sent[..at + 1] + sent[at + 1..] == sent
   prove sent[..at] + [sent[at]] == sent[..at + 1]
 }
+
+proof fn everyone_counts(sent: [Message]) {
+  claim sent.size == count_to(sent, :boss) + count_to(sent, :mom) + count_to(sent, :sweetheart)
+
+  if sent.size > 0 { everyone_counts(sent[..sent.size - 1]) }
+}
