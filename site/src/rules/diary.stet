@@ -6,6 +6,8 @@ import ./phrases { Phrase }
 import ./sunday
 import ./week { Week }
 
+part proofs/diary
+
 pub type Move = send(to: Contact, draft: List<Phrase>) | sleep
 pub Move is Json
 
@@ -21,21 +23,73 @@ fn make(edit week: Week, move: Move) -> Bool {
   }
 }
 
+// The week after one more move, or none if that move breaks a rule.
+fn after(week: Week, move: Move) -> Week? {
+  claim if move is :send(to, draft) {
+    (result is not none) == week.accepts(to, draft)
+      and if result is some(next) {
+        next.day == week.day
+          and next.sent.last() is some(message)
+          and next.sent == week.sent + [message]
+          and message.to == to
+          and message.day == week.day
+          and message.sentence.phrases == draft
+      }
+  }
+
+  claim if move is :sleep {
+    (result is not none) == (week.day != :sunday and week.is_day_done())
+      and if result is some(next) {
+        Int(next.day) == Int(week.day) + 1 and next.sent == week.sent
+      }
+  }
+
+  claim if result is some(next) { next.important == week.important }
+
+  var next = week
+  if make(edit next, move) { next } else { none }
+}
+
+// The week after all of these moves, or none if any of them breaks a rule.
+spec fn played(important: Contact, moves: [Move]) -> Week? {
+  claim if result is some(week) { week.important == important }
+
+  last = moves.last() else return first_morning(important)
+  after(try played(important, moves[..moves.size - 1]), last)
+}
+
+fn first_morning(important: Contact) -> Week? { Week(important) }
+
 // The week as far as the first move that breaks a rule, and how many moves came before that.
 fn replay(important: Contact, moves: [Move]) -> (Week, Size) {
+  claim result.1 <= moves.size and played(important, moves[..result.1]) == result.0
+  claim if moves.get(result.1) is some(move) { after(result.0, move) is none }
+  claim if played(important, moves) is some(whole) { result.0 == whole }
+
   var week = Week(important)
   for at, move in moves {
+    invariant played(important, moves[..at]) == week
+
+    proof could_stop_at(important, moves, at + 1)
     if not make(edit week, move) { return (week, at) }
   }
 
   (week, moves.size)
 }
 
-pub fn Diary.week(self) -> Week? { replay(try @important, @moves).0 }
+pub fn Diary.week(self) -> Week? {
+  claim result?.important == @important
+
+  replay(try @important, @moves).0
+}
 
 // Returns false, and records nothing, if the move breaks a rule.
 pub fn Diary.record(edit self, move: Move) -> Bool {
   claim result or identical(self, old self)
+  claim result == (old @week() is some(was) and after(was, move) is not none)
+
+  // The week that's shown next is the one that was showing, with just this move added.
+  claim if result and old @week() is some(was) { @week() == after(was, move) }
 
   important = @important else return false
   (so_far, good_moves) = replay(important, @moves)
@@ -44,6 +98,8 @@ pub fn Diary.record(edit self, move: Move) -> Bool {
 
   @moves.truncate(good_moves)
   @moves.push(move)
+  prove @moves[..good_moves] == (old @moves)[..good_moves]
+  prove played(important, @moves) == week
   if sunday.outcome(week) is some(outcome)
       and outcome.has_earned(:said_it)
       and not @told.has(important) {
@@ -55,6 +111,9 @@ pub fn Diary.record(edit self, move: Move) -> Bool {
 
 // With none, this goes back to choosing whom Sunday is for.
 pub fn Diary.start_over(edit self, important: Contact?) {
+  claim @week() == if important is some(contact) { first_morning(contact) } else { none }
+  claim @told == old @told
+
   @important = important
   @moves.clear()
 }

@@ -130,12 +130,16 @@ pub fn Week.is_over(self) -> Bool {
   @day == :sunday and @is_day_done()
 }
 
+// Whether the contact is waiting, and the draft is a whole answer made of suggestions.
+pub spec fn Week.accepts(self, to: Contact, draft: [Phrase]) -> Bool {
+  @thread(to).open_scene() is some(scene)
+    and draft.size == sentence_size
+    and ranking.is_suggested(@said(), scene.question, draft)
+}
+
 // Returns false, and sends nothing, unless the draft is a whole answer made of suggestions.
 pub fn Week.send(edit self, to: Contact, draft: [Phrase]) -> Bool {
-  claim result
-    == (old @thread(to).open_scene() is some(scene)
-      and draft.size == sentence_size
-      and ranking.is_suggested(old @said(), scene.question, draft))
+  claim result == old @accepts(to, draft)
   claim if result { @said() == old @said() + draft } else { identical(self, old self) }
   claim if result { @thread(to).said() == old @thread(to).said() + draft }
   claim @day == old @day and @important == old @important
