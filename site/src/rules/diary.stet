@@ -4,7 +4,7 @@ import json { Json }
 import ../story/scene { Contact, Day }
 import ./phrases { Phrase }
 import ./sunday
-import ./week { Week }
+import ./week { Message, Week }
 
 part proofs/diary
 
@@ -120,10 +120,28 @@ pub fn Diary.start_over(edit self, important: Contact?) {
 
 // Goes back to the morning of a day, and forgets what was sent since.
 pub fn Diary.rewind(edit self, morning: Day) {
+  claim @important == old @important and @told == old @told
+
+  // The messages of earlier days are all that's left, so the counts are those of that morning.
+  claim if old @week() is some(was) and Int(Day.monday) <= Int(morning) <= Int(was.day) {
+    @week() is some(now)
+      and now.day == morning
+      and now.sent == was.sent.filter(message => Int(message.day) < Int(morning))
+  }
+
   var day = Int(Day.monday), kept = 0
   while day < Int(morning) and kept < @moves.size {
+    invariant 0 <= kept <= @moves.size and day == Int(Day.monday) + nights(@moves[..kept])
+    invariant kept == 0
+      or day < Int(morning)
+      or (day == Int(morning) and @moves[kept - 1] is :sleep)
+
     if @moves[kept] is :sleep { day += 1 }
     kept += 1
+  }
+
+  proof if @important is some(important) and replay(important, @moves) returns so_far {
+    goes_back(important, @moves, so_far.1, kept, morning)
   }
 
   @moves.truncate(kept)
