@@ -3,7 +3,7 @@ import ../rules/phrases { Habit, Phrase }
 import ../rules/sentence { Sentence }
 import ./mood
 import ./remarks
-import ./scene { Contact, Day, Photo, Scene }
+import ./scene { Contact, Day, Photo, Recall, Scene }
 import ./script
 import ./thread { Thread }
 
@@ -22,18 +22,124 @@ data Memory {
   noticed_habits: List<Habit> = [],
 }
 
+// Whether the answer that's recalled was really given, on that very day.
+spec fn did_happen(thread: Thread, recall: Recall) -> Bool {
+  thread.answers.get(Int(recall.day))?.gist == recall.gist
+}
+
+spec fn has_recalled(thread: Thread, scene: Scene, shown: [Line]) -> Bool {
+  every recall in scene.recalls {
+    if did_happen(thread, recall) { shown.has(:theirs(recall.line)) }
+  }
+}
+
+// Whether the contact may say this in their nth scene, given what they've been sent.
+spec fn has_grounds(thread: Thread, at: Int, text: Str) -> Bool {
+  scene = script.scenes(thread.contact).get(at) else return false
+  if scene.asks.has(text) { return true }
+  if any recall in scene.recalls { recall.line == text and did_happen(thread, recall) } {
+    return true
+  }
+
+  answer = thread.answers.get(at) else return false
+  text == scene.reply(answer.gist)
+    or is_true_remark(thread.contact, thread.answers[..at], answer, text)
+}
+
+// Whether this is a true remark on the answer: that it has a phrase, that it repeats an earlier
+// day's, or that a habit has now opened or ended five or more of this chat's messages.
+spec fn is_true_remark(contact: Contact, earlier: [Sentence], answer: Sentence, text: Str) -> Bool {
+  if any phrase in answer.phrases { remarks.on_phrase(contact, phrase) == text } { return true }
+  if any day: Day {
+    earlier.get(Int(day)) == answer and remarks.on_repeat(contact, day) == text
+  } {
+    return true
+  }
+
+  any habit: Habit {
+    any times: Int {
+      times >= 5
+        and times == (earlier + [answer]).sum(past => tone_count(past, habit))
+        and remarks.on_habit(contact, habit, times) == text
+    }
+  }
+}
+
+spec fn tone_count(answer: Sentence, habit: Habit) -> Int {
+  Int(answer.phrases[0].habit == habit) + Int(answer.phrases[3].habit == habit)
+}
+
 pub fn lines(thread: Thread) -> List<Line> {
+  spec scenes = script.scenes(thread.contact)
+
+  // Every message is shown, in order, and gets the reply to what it meant.
+  claim result.filter(line => line is :mine(_)) == thread.answers.map(it => Line.mine(it))
+  claim every at, answer in thread.answers { result.has(:theirs(scenes[at].reply(answer.gist))) }
+
+  // The contact makes nothing up.
+  claim every line in result {
+    if line is :theirs(text) {
+      any at in 0..9 { has_grounds(thread, at, text) }
+    }
+  }
+
+  // Nor do they forget what they were told.
+  claim every at in 0..thread.answers.size { has_recalled(thread, scenes[at], result) }
+  claim if thread.open_scene() is some(scene) { has_recalled(thread, scene, result) }
+
+  // Nothing comes between Sunday's big answer and the reply.
+  claim if thread.answers.get(8) is some(answer) {
+    result.size >= 2
+      and result[result.size - 2] == :mine(answer)
+      and result[result.size - 1] == :theirs(scenes[8].reply(answer.gist))
+  }
+
   var shown = List<Line>(), memory = Memory { contact: thread.contact }
   for at, scene in script.scenes(thread.contact) {
+    invariant at <= thread.answers.size and memory.contact == thread.contact
+    invariant memory.answered.size == at
+    invariant every i, past in memory.answered {
+      past.day == scenes[i].day and past.answer == thread.answers[i]
+    }
+
+    invariant shown.filter(line => line is :mine(_))
+      == thread.answers[..at].map(it => Line.mine(it))
+    invariant every i in 0..at { shown.has(:theirs(scenes[i].reply(thread.answers[i].gist))) }
+    invariant every line in shown {
+      if line is :theirs(text) {
+        any i in 0..9 { has_grounds(thread, i, text) }
+      }
+    }
+
+    invariant every i in 0..at { has_recalled(thread, scenes[i], shown) }
+    invariant if at == 9 {
+      shown.size >= 2
+        and shown[shown.size - 2] == :mine(thread.answers[8])
+        and shown[shown.size - 1] == :theirs(scenes[8].reply(thread.answers[8].gist))
+    }
+
     answer: read Sentence? = thread.answers.get(at)
     if answer is none and thread.open_scene() is none { break }
     if not shown.has(:heading(scene.day)) { shown.push(:heading(scene.day)) }
     for line in memory.recollections(scene) { shown.push(:theirs(line)) }
+    prove every recall in scene.recalls {
+      if did_happen(thread, recall) {
+        memory.answered.get(Int(recall.day)) is some(past)
+          and past.day == recall.day
+          and past.answer.gist == recall.gist
+      }
+    }
+
+    prove has_recalled(thread, scene, shown)
     if scene.photo is some(photo) { shown.push(:photo(photo)) }
     for line in scene.asks { shown.push(:theirs(line)) }
 
+    prove shown.filter(line => line is :mine(_)) == thread.answers[..at].map(it => Line.mine(it))
     sent = answer else break
     shown.push(:mine(sent))
+    prove shown.filter(line => line is :mine(_))
+      == thread.answers[..at + 1].map(it => Line.mine(it))
+    prove memory.answers() == thread.answers[..at]
     if memory.hear(scene, sent) is some(remark) { shown.push(:theirs(remark)) }
     shown.push(:theirs(scene.reply(sent.gist)))
   }
@@ -41,7 +147,15 @@ pub fn lines(thread: Thread) -> List<Line> {
   shown
 }
 
+spec fn Memory.answers(self) -> [Sentence] { @answered.map(past => past.answer) }
+
 fn Memory.recollections(self, scene: Scene) -> List<Text> {
+  claim every recall in scene.recalls {
+    if any past in @answered { past.day == recall.day and past.answer.gist == recall.gist } {
+      result.has(recall.line)
+    }
+  }
+
   scene.recalls
     .filter(
       recall => @answered.any(past => past.day == recall.day and past.answer.gist == recall.gist)
@@ -51,6 +165,13 @@ fn Memory.recollections(self, scene: Scene) -> List<Text> {
 
 // Remembers an answer, and returns the one remark that it provokes, if any.
 fn Memory.hear(edit self, scene: Scene, answer: Sentence) -> Text? {
+  proved require every at, past in @answered { Int(past.day) == min(at, Int(Day.sunday)) }
+  proved require @answered.size <= 8
+  claim @contact == old @contact
+  claim @answered == old @answered + [Answered { day: scene.day, answer }]
+  claim if scene.day == :last_week or scene.question.is_the_big_one() { result is none }
+  claim if result is some(remark) { is_true_remark(@contact, old @answers(), answer, remark) }
+
   twin = @answered.first_where(past => past.answer == answer)?.day
   @answered.push(Answered { day: scene.day, answer })
 
@@ -62,6 +183,8 @@ fn Memory.hear(edit self, scene: Scene, answer: Sentence) -> Text? {
 }
 
 fn Memory.times_heard(self, habit: Habit) -> Int {
+  claim result == @answers().sum(answer => tone_count(answer, habit))
+
   @answered.sum(past => past.answer.manner().count(phrase => phrase.habit == habit))
 }
 

@@ -7,7 +7,7 @@ import ./script
 
 // The contact has written everything up to `last_day`, but never asks a question until the one
 // before it has been answered.
-pub data Thread { contact: Contact, last_day: Day, answers: List<Sentence> }
+pub data Thread { contact: Contact, last_day: Day, answers: List<Sentence> } where answers.size <= 9
 
 // The scene that's waiting for an answer, if there is one.
 pub fn Thread.open_scene(self) -> Scene? {
