@@ -1,9 +1,15 @@
-import ./threads { thread_of }
+import random
+import ../rules/grammar { Gist }
+import ./threads { meant_thread, tapped_thread, thread_of }
 
 const to_boss: List<Phrase> = [:sorry, :i_will, :drop_everything, :kind_regards]
 
 fn chat(contact: Contact, last_day: Day, drafts: List<List<Phrase>>) -> List<Text> {
-  lines(thread_of(contact, last_day, drafts)).map(line => match line {
+  transcript(thread_of(contact, last_day, drafts))
+}
+
+fn transcript(thread: Thread) -> List<Text> {
+  lines(thread).map(line => match line {
     :heading(day) => "# {day.title}"
     :theirs(text) => text
     :photo(photo) => "[{photo.name}]"
@@ -52,4 +58,88 @@ test "a phrase is remarked on once, and a habit is counted when it becomes a pat
   expect shown.count(line => line == "I am not a tiger. I am a regional director.") == 1
   expect shown.filter(line => line.contains("Denise"))
     == ["That's 5 incidents. Denise from HR is now on this thread."]
+}
+
+test "Gordon doesn't take Tuesday's yes for Monday's" {
+  shown = transcript(meant_thread(:boss, [:yes, :no, :yes, :yes]))
+  expect shown.has("Are you okay?") and not shown.any(line => line.contains("fourteen accounts"))
+  expect transcript(meant_thread(:boss, [:no, :yes, :no, :no]))
+    .has("Those fourteen accounts kept you here until midnight, I see.")
+}
+
+test "Sunday's big answer gets no quip, even on a phrase that's new to the contact" {
+  var thread = meant_thread(:boss, List.filled(8, Gist.yes))
+  thread.answers.push(
+    sentence.understand(:ultimatum, [:tiger, :i_wont, :do_it, :wink_wink]) else panic("no sentence")
+  )
+  shown = transcript(thread)
+  expect shown[shown.size - 2] == "> Ooh, tiger, I won't do it, wink wink."
+  expect shown[shown.size - 1].starts_with("Well. Nineteen years")
+}
+
+// The remark on each answer, or "" for none. This looks back over the thread, and has no Memory.
+fn slow_remarks(contact: Contact, answers: [Sentence]) -> List<Text> {
+  var made = List<Text>()
+  for at, answer in answers {
+    if at == 0 or at == 8 {
+      made.push("")
+      continue
+    }
+
+    var candidates = List<Text>()
+    for day in 0..at {
+      if answers[day] == answer { candidates.push(remarks.on_repeat(contact, Day.all[day])) }
+    }
+
+    tones = answers[..=at].flat_map(it => [it.phrases[0].habit, it.phrases[3].habit])
+    for habit in [answer.phrases[0].habit, answer.phrases[3].habit] {
+      times = tones.count(it => it == habit)
+      if times >= 5 and not any n in 5..=times { made.has(remarks.on_habit(contact, habit, n)) } {
+        candidates.push(remarks.on_habit(contact, habit, times))
+      }
+    }
+
+    for phrase in answer.phrases.sorted_by(it => mood.liking(contact, it.habit)) {
+      if remarks.on_phrase(contact, phrase) is some(text) and not made.has(text) {
+        candidates.push(text)
+      }
+    }
+
+    made.push(candidates.first() else "")
+  }
+
+  made
+}
+
+fn slow_transcript(contact: Contact, answers: [Sentence]) -> List<Text> {
+  made = slow_remarks(contact, answers)
+  var shown = List<Text>()
+  for at in 0..min(answers.size + 1, 9) {
+    scene = script.scenes(contact)[at]
+    if at < 8 { shown.push("# {Day.all[at].title}") }
+    for recall in scene.recalls {
+      if answers[Int(recall.day)].gist == recall.gist { shown.push(recall.line) }
+    }
+
+    if scene.photo is some(photo) { shown.push("[{photo.name}]") }
+    shown.extend(scene.asks)
+    answer = answers.get(at) else break
+    shown.push("> {answer.text()}")
+    if made[at] != "" { shown.push(made[at]) }
+    shown.push([scene.yes, scene.no, scene.dodge][Int(answer.gist)])
+  }
+
+  shown
+}
+
+// With fewer choices, messages repeat and habits form more often.
+test "a whole chat matches a slow model" (contact: Contact, seed: u64) {
+  var rng = random.new(seed)
+  for choices in [1, 2, 3, 240] {
+    taps = List.filled_by(9, _ => [0, 1, 2, 3].map(_ => u8(rng.below(choices))))
+    for answered in 0..=9 {
+      thread = tapped_thread(contact, taps[..answered])
+      expect transcript(thread) == slow_transcript(contact, thread.answers)
+    }
+  }
 }
