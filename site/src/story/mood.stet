@@ -38,15 +38,45 @@ fn effect(contact: Contact, scene: Scene, answer: Sentence) -> Int {
   gist_effect(scene, answer.gist) + answer.manner().sum(phrase => liking(contact, phrase.habit))
 }
 
+// What the nth answer is worth: its meaning, its opener and its ending.
+spec fn points(thread: Thread, at: Int) -> Int {
+  answer = thread.answers.get(at) else return 0
+  scene = script.scenes(thread.contact).get(at) else return 0
+  Int(answer.gist == scene.hoped_for)
+    - Int(answer.gist == :dodge)
+    + liking(thread.contact, answer.phrases[0].habit)
+    + liking(thread.contact, answer.phrases[3].habit)
+}
+
+spec fn is_plain(contact: Contact, answer: Sentence) -> Bool {
+  answer.gist != :dodge
+    and liking(contact, answer.phrases[0].habit) >= 0
+    and liking(contact, answer.phrases[3].habit) >= 0
+}
+
 pub fn warmth(thread: Thread) -> Int {
+  claim result == range_list(0, thread.answers.size).sum(at => points(thread, at))
+
+  // Someone who never dodges, and never takes a tone that's minded, can refuse all that they like.
+  claim if thread.answers.all(answer => is_plain(thread.contact, answer)) { result >= 0 }
+
   scenes = script.scenes(thread.contact)
   var total = 0
-  for at, answer in thread.answers { total += effect(thread.contact, scenes[at], answer) }
+  for at, answer in thread.answers {
+    invariant total == range_list(0, at).sum(i => points(thread, i))
+
+    total += effect(thread.contact, scenes[at], answer)
+  }
 
   total
 }
 
-pub fn of(thread: Thread) -> Mood { for_warmth(warmth(thread)) }
+pub fn of(thread: Thread) -> Mood {
+  claim result.is_strained() == (warmth(thread) < 0)
+  claim never panics
+
+  for_warmth(warmth(thread))
+}
 
 fn for_warmth(warmth: Int) -> Mood {
   if warmth <= -5 {

@@ -10,6 +10,7 @@ pub fn scenes(contact: Contact) -> [Scene] {
   claim result.size == 9
   claim every at, scene in result { Int(scene.day) == min(at, Int(Day.sunday)) }
   claim every at, scene in result { scene.question.is_the_big_one() == (at == 8) }
+  claim every scene in result { scene.hoped_for != :dodge }
   claim every scene in result {
     scene.recalls.all(recall => Int(recall.day) < Int(scene.day))
   }
