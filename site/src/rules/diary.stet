@@ -83,6 +83,8 @@ pub fn Diary.week(self) -> Week? {
   replay(try @important, @moves).0
 }
 
+spec fn was_said(week: Week) -> Bool { sunday.outcome(week) is some(it) and it.verdict != :unsaid }
+
 // Returns false, and records nothing, if the move breaks a rule.
 pub fn Diary.record(edit self, move: Move) -> Bool {
   claim result or identical(self, old self)
@@ -90,6 +92,13 @@ pub fn Diary.record(edit self, move: Move) -> Bool {
 
   // The week that's shown next is the one that was showing, with just this move added.
   claim if result and old @week() is some(was) { @week() == after(was, move) }
+
+  // A contact is marked as told only by the move that ends a week in which it was said.
+  claim every contact: Contact {
+    @told.has(contact)
+      == (old @told.has(contact)
+        or (result and @important == contact and @week() is some(now) and was_said(now)))
+  }
 
   important = @important else return false
   (so_far, good_moves) = replay(important, @moves)

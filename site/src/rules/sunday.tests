@@ -1,4 +1,3 @@
-import ../story/script
 import ./players { Style, play }
 
 fn verdict_on(contact: Contact, draft: [Phrase]) -> Verdict {
