@@ -11,6 +11,15 @@ pub view Toolbar(week: Week) {
   var shows_help = false
   var shows_phrasebook = false
 
+  // Another tab can change the week while a question is open, and a yes would then unsend messages
+  // that it wasn't asked about.
+  task withdraw_questions {
+    restart on week
+
+    ask_to_rewind.stop()
+    ask_to_start_over.stop()
+  }
+
   <div class="toolbar">
     <button class="ghost" aria-label="How to play" on.click={@shows_help = true}>
       <Icon name={icons.circle_question_mark}/><span class="wide-only">"How to play"</span>

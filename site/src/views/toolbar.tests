@@ -1,4 +1,4 @@
-import test_tabs { css, role, wait }
+import test_tabs { css, open_tab, role, wait }
 import ../playing { begin, compose, drift_through_day, last_bubble, say_whatever }
 
 with test_tabs
@@ -33,4 +33,40 @@ test "giving up the week has to be confirmed" {
   tab.click("Give it up")
   tab.click("Play for Mom")
   expect tab.count(css(".unanswered")) == 3
+}
+
+test "a question about one week can't unsend the next, which was begun in another tab" {
+  (choice, accept) =
+    each(("To Monday morning", "Unsend it all"), ("Choose another sentence", "Give it up"))
+  tab = begin("Gordon")
+  say_whatever(tab)
+  other = open_tab("/")
+  tab.click("Go back")
+  tab.click(choice)
+  expect tab.is_visible(accept)
+
+  other.click("Go back")
+  other.click("Choose another sentence")
+  other.click("Give it up")
+  other.click("Play for Mom")
+  drift_through_day(other)
+  expect not tab.is_visible(accept)
+  expect tab.texts(css(".today")) == ["Tuesday"]
+
+  // It can still be asked afresh.
+  tab.click("Go back")
+  tab.click(choice)
+  tab.click(accept)
+  expect other.texts(css(".today")) != ["Tuesday"]
+}
+
+test "a question about going back is withdrawn when another tab plays on" {
+  tab = begin("Gordon")
+  other = open_tab("/")
+  tab.click("Go back")
+  tab.click("To Monday morning")
+  wait(5s)
+  expect tab.is_visible("Unsend it all")
+  say_whatever(other)
+  expect not tab.is_visible("Unsend it all") and tab.count(css(".unanswered")) == 2
 }
