@@ -1,8 +1,12 @@
+import widgets/dialog
 import ./game
 import ./rules/sunday
 import ./views/desk { Desk }
 import ./views/ending { Ending }
 import ./views/welcome { Welcome }
+
+// Messages are only unsent once the player has said yes to that.
+claim before game.rewind(_) { dialog.confirm returned true }
 
 view Page() {
   match game.current {

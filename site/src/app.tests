@@ -97,3 +97,17 @@ test "random clicks, keys and reloads never break the page" {
   tab = begin(each("Gordon", "Mom", "Jules"))
   tab.run_random_steps(80)
 }
+
+test "a week goes on when the device is full, and is saved once there's room" {
+  tab = begin("Gordon")
+  tab.set_storage_full(true)
+  say_whatever(tab)
+  expect tab.is_visible("Your changes couldn't be saved on this device.")
+  expect tab.count(css(".unanswered")) == 2
+
+  tab.set_storage_full(false)
+  tab.click("Answer Mom")
+  say_whatever(tab)
+  tab.reload()
+  expect tab.count(css(".unanswered")) == 1
+}

@@ -41,6 +41,13 @@ pub live bar: List<Phrase> =
 pub live is_big_moment = @question?.is_the_big_one() else false
 pub live can_send = @draft.size == sentence_size
 
+// A draft is only ever made of suggestions, so "Send" is never offered and then refused.
+tested claim if @question is some(asked) {
+  ranking.is_suggested(@said, asked, @draft)
+} else {
+  @draft.is_empty()
+}
+
 fn is_waiting(contact: Contact) -> Bool { @current?.is_waiting(contact) else false }
 
 // The lines of the open chat that have arrived.
