@@ -120,3 +120,15 @@ pub fn Outcome.has_earned(self, star: Star) -> Bool {
     :no_hard_feelings => @strained.is_empty()
   }
 }
+
+// The stars of a finished week, in terms of its threads.
+pub proof fn stars_are_fair(week: Week) {
+  spec wanted = note(week.important).phrases
+  claim if outcome(week) is some(found) {
+    week.thread(week.important).answers.get(8) is some(answer)
+      and found.has_earned(:said_it) == (answer.phrases[1..3] == wanted[1..3])
+      and found.has_earned(:word_for_word) == (answer.phrases == wanted)
+      and found.has_earned(:no_hard_feelings)
+        == every contact: Contact { mood.warmth(week.thread(contact)) >= 0 }
+  }
+}
