@@ -140,6 +140,7 @@ pub fn Diary.rewind(edit self, morning: Day) {
 
   var day = Int(Day.monday), kept = 0
   while day < Int(morning) and kept < @moves.size {
+    // `day` is where the kept moves lead, and the loop stops straight after the night before.
     invariant 0 <= kept <= @moves.size and day == Int(Day.monday) + nights(@moves[..kept])
     invariant kept == 0
       or day < Int(morning)

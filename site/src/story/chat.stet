@@ -47,7 +47,7 @@ spec fn has_grounds(thread: Thread, at: Int, text: Str) -> Bool {
 }
 
 // Whether this is a true remark on the answer: that it has a phrase, that it repeats an earlier
-// day's, or that a habit has now opened or ended five or more of this chat's messages.
+// day's, or that five or more of this chat's openers and endings have come from one habit.
 spec fn is_true_remark(contact: Contact, earlier: [Sentence], answer: Sentence, text: Str) -> Bool {
   if any phrase in answer.phrases { remarks.on_phrase(contact, phrase) == text } { return true }
   if any day: Day {
@@ -96,6 +96,7 @@ pub fn lines(thread: Thread) -> List<Line> {
 
   var shown = List<Line>(), memory = Memory { contact: thread.contact }
   for at, scene in script.scenes(thread.contact) {
+    // The memory is just the answers so far, and each claim above holds of the scenes so far.
     invariant at <= thread.answers.size and memory.contact == thread.contact
     invariant memory.answered.size == at
     invariant every i, past in memory.answered {

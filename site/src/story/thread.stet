@@ -6,7 +6,7 @@ import ./scene { Contact, Day, Scene }
 import ./script
 
 // The contact has written everything up to `last_day`, but never asks a question until the one
-// before it has been answered.
+// before it has been answered. There are nine scenes, so there can't be more answers than that.
 pub data Thread { contact: Contact, last_day: Day, answers: List<Sentence> } where answers.size <= 9
 
 // The scene that's waiting for an answer, if there is one.

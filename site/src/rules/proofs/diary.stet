@@ -56,15 +56,7 @@ proof fn goes_back(important: Contact, moves: [Move], good: Int, kept: Int, morn
   }
 
   days_are_nights(important, moves[..good])
-  days_are_nights(important, moves[..kept])
   if Int(Day.monday) <= Int(morning) <= Int(Day.monday) + nights(moves[..good]) {
-    if kept > good {
-      count_join(moves[..good], moves[good..kept - 1], move => move is :sleep)
-      prove moves[..good] + moves[good..kept - 1] == moves[..kept - 1]
-    }
-
-    prove kept <= good
-    prove day == Int(morning)
     the_past_stays(important, moves[..good], kept)
     mornings_are_quiet(important, moves[..kept])
   }

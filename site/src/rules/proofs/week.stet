@@ -21,22 +21,6 @@ proof fn filter_keeps_order(sent: [Message], contact: Contact) {
   claim every at, message in sent {
     if message.to == contact { theirs.get(count_to(sent[..at], contact)) == message }
   }
-
-  prove every at in 0..sent.size {
-    if sent[at].to == contact { theirs.get(count_to(sent[..at], contact)) == sent[at] }
-  } by {
-    if sent[at].to == contact { keeps_its_place(sent, contact, at) }
-  }
-}
-
-proof fn keeps_its_place(sent: [Message], contact: Contact, at: Int) {
-  require 0 <= at < sent.size and sent[at].to == contact
-  claim sent.filter(message => message.to == contact).get(count_to(sent[..at], contact)) == sent[at]
-
-  filter_join(sent[..at + 1], sent[at + 1..], message => message.to == contact)
-  filter_join(sent[..at], [sent[at]], message => message.to == contact)
-  prove sent[..at + 1] + sent[at + 1..] == sent
-  prove sent[..at] + [sent[at]] == sent[..at + 1]
 }
 
 proof fn everyone_counts(sent: [Message]) {
