@@ -1,7 +1,8 @@
 import test_tabs { css, open_tab, role, wait }
 import ./playing {
-  bar, begin, compose, drift_through_day, last_bubble, open_chat, say, say_whatever,
+  bar, begin, compose, drift_through_day, last_bubble, open_chat, save_after, say, say_whatever,
 }
+import ./rules/players { play }
 
 with test_tabs
 
@@ -90,6 +91,28 @@ test "two tabs can't both answer the same question" {
   open_chat(other, "Gordon")
   expect other.texts(css(".mine")) == tab.texts(css(".mine"))
   expect tab.count(css(".mine")) == 2
+}
+
+// A browser tells a tab nothing while it's frozen, or kept for the Back button.
+test "a tab that missed the start of a week shows that week, and doesn't begin another over it" {
+  tab = open_tab("/")
+  tab.store(:local, "diary", save_after(play(:mom, :tactful, 0), 3 * 4), is_heard: false)
+  tab.click("Play for Gordon")
+  expect tab.texts(css(".today")) == ["Thursday"]
+  expect tab.texts(css(".note h2")) == ["On Sunday, tell Mom:"]
+}
+
+test "Monday's draft isn't sent as Saturday's answer by a tab that missed the days between" {
+  tab = begin("Gordon")
+  compose(tab, "Sorry,|I should|have offered|sorry again.")
+  tab.store(:local, "diary", save_after(play(:boss, :lazy, 0), 5 * 4), is_heard: false)
+  tab.click("Send")
+  expect tab.texts(css(".today")) == ["Saturday"] and tab.count(css(".unanswered")) == 3
+  expect tab.texts(css(".draft")) == ["Tap a suggestion"]
+
+  // Now that it has caught up, it can play on.
+  say_whatever(tab)
+  expect tab.count(css(".unanswered")) == 2
 }
 
 test "random clicks, keys and reloads never break the page" {

@@ -45,13 +45,18 @@ pub fn drift_through_day(tab: BrowserTab) {
   }
 }
 
+// The save as it was after the first few moves of this week. A day is three messages and a sleep.
+pub fn save_after(week: Week, moves: Int) -> Text {
+  var diary = diary_of(week)
+  diary.moves.truncate(moves)
+  diary.told.clear()
+  json.encode(diary)
+}
+
 // Opens the page on a week that's been played up to its last message.
 pub fn resume_at_last_question(week: Week) -> BrowserTab {
-  var diary = diary_of(week)
-  _ = diary.moves.pop()
-  diary.told.clear()
   tab = open_tab("/")
-  tab.store(:local, "diary", json.encode(diary))
+  tab.store(:local, "diary", save_after(week, 6 * 4 + 1))
   tab.reload()
   tab
 }
