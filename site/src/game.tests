@@ -1,8 +1,10 @@
-// Plays the page beside a plain model, which only knows the grammar and the script.
+// Plays the page beside a plain model, which only knows the grammar and the script, and tries every
+// control against a save that the tab hasn't seen.
 import random
 import test_tabs { BrowserTab, css, open_tab, wait }
-import ./playing { bar, begin, open_chat }
+import ./playing { bar, begin, count_tab_stops, open_chat, save_after }
 import ./rules/phrases { Habit }
+import ./rules/players { play }
 import ./story/script
 
 data Sent { to: Contact, day: Int, phrases: List<Phrase> }
@@ -103,4 +105,45 @@ test "a week played in two tabs, with reloads and going back, matches a plain mo
   }
 
   expect detours.is_empty() and tabs[0].is_visible("Put the phone down")
+}
+
+// Each screen from which the save can be changed: how many moves lead to it, and what's then
+// clicked.
+table Screen  | moves: Int? | clicks: List<Text> {
+  welcome     | none        | []
+  whole_draft | 0           | List.filled(4, css(".suggestion:first-child"))
+  bedtime     | 3           | []
+  going_back  | 5           | ["Go back", "To Monday morning"]
+  giving_up   | 5           | ["Go back", "Choose another sentence"]
+  ending      | 26          | ["Put the phone down"]
+}
+
+fn go_to(tab: BrowserTab, screen: Screen, week: Week) {
+  tab.store(:local, "diary", screen.moves.map(moves => save_after(week, moves)))
+  tab.reload()
+  for target in screen.clicks { tab.click(target) }
+  wait(1s)
+}
+
+test "no control on any screen changes a week that its tab hasn't shown" with test_tabs {
+  set_time_limit(2m)
+  screen = each(Screen.all)
+  week = play(:boss, :lazy, 0)
+
+  // This is another week at the same point, so it would take the same moves.
+  missed = save_after(play(:mom, :lazy, 0), screen.moves else 5)
+  tab = open_tab("/")
+  go_to(tab, screen, week)
+
+  var has_caught_up = false
+  for stop in 0..count_tab_stops(tab) {
+    go_to(tab, screen, week)
+    tab.store(:local, "diary", missed, is_heard: false)
+    for _ in 0..stop { tab.press("tab") }
+    tab.press("enter")
+    expect tab.stored(:local, "diary") == missed
+    if tab.texts(css(".note h2")) == ["On Sunday, tell Mom:"] { has_caught_up = true }
+  }
+
+  expect has_caught_up
 }

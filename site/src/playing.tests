@@ -45,6 +45,19 @@ pub fn drift_through_day(tab: BrowserTab) {
   }
 }
 
+// How many presses of Tab take the focus right round the screen. At one stop nothing has it.
+pub fn count_tab_stops(tab: BrowserTab) -> Int {
+  var stops = 1
+  while tab.count(css(":focus")) > 0 { tab.press("tab") }
+  tab.press("tab")
+  while tab.count(css(":focus")) > 0 {
+    tab.press("tab")
+    stops += 1
+  }
+
+  stops
+}
+
 // The save as it was after the first few moves of this week. A day is three messages and a sleep.
 pub fn save_after(week: Week, moves: Int) -> Text {
   var diary = diary_of(week)
