@@ -1,6 +1,6 @@
 // The page's state, and everything that the player can do to it.
 import storage
-import ./rules/diary { Diary }
+import ./rules/diary { Change, Diary }
 import ./rules/grammar { Question }
 import ./rules/phrases { Phrase }
 import ./rules/ranking
@@ -65,14 +65,27 @@ fn reset_screen() {
   @draft.clear()
 }
 
-pub fn start_over(important: Contact?) {
-  @saved.change(it => it.start_over(important))
-  reset_screen()
+// A tab that was frozen hasn't heard of the newest save, so this may be refused. The tab then
+// catches up.
+fn save(change: Change) -> Bool {
+  shown = copy @current
+  @saved.change(it => it.apply(shown, change))
+}
+
+pub fn play_for(important: Contact) {
+  if save(:begin(important)) { reset_screen() }
 }
 
 pub fn rewind(morning: Day) {
-  @saved.change(it => it.rewind(morning))
-  reset_screen()
+  if save(:go_back(morning)) { reset_screen() }
+}
+
+pub fn give_up() {
+  if save(:give_up) { reset_screen() }
+}
+
+pub fn put_away() {
+  if save(:put_away) { reset_screen() }
 }
 
 // A draft isn't kept for later, since another message could crowd out its phrases meanwhile.
@@ -89,8 +102,7 @@ pub fn delete() { _ = @draft.pop() }
 
 pub fn send() {
   to = @open_chat
-  phrases = copy @draft
-  if not @saved.change(it => it.record(:send(to, phrases))) { return }
+  if not save(:play(:send(to, @draft))) { return }
 
   @chosen_chat = to
   @draft.clear()
@@ -116,7 +128,7 @@ action deliver(contact: Contact, lines: Int) {
 }
 
 pub fn go_to_sleep() {
-  if @saved.change(it => it.record(:sleep)) { reset_screen() }
+  if save(:play(:sleep)) { reset_screen() }
 }
 
 pub fn show_ending(is_shown: Bool) { @shows_ending = is_shown }

@@ -16,6 +16,9 @@ pub Move is Json
 pub data Diary { important: Contact? = none, moves: List<Move> = [], told: List<Contact> = [] }
 pub Diary is Json
 
+// Everything that a player can do to the save. `put_away` is for a week that's over.
+pub type Change = begin(Contact) | play(Move) | go_back(morning: Day) | give_up | put_away
+
 fn make(edit week: Week, move: Move) -> Bool {
   match move {
     :send(to, draft) => week.send(to, draft)
@@ -83,10 +86,58 @@ pub fn Diary.week(self) -> Week? {
   replay(try @important, @moves).0
 }
 
+// `shown` is the week that the player was looking at. Returns false, and changes nothing, if
+// another tab has changed the week since, or if the move breaks a rule.
+pub fn Diary.apply(edit self, shown: Week?, change: Change) -> Bool {
+  claim result or identical(self, old self)
+  claim result
+    == (old @week() == shown
+      and if change is :play(move) { shown is some(was) and after(was, move) is not none })
+
+  claim if result {
+    match change {
+      :begin(important) => @week() == first_morning(important)
+      :play(move) => shown is some(was) and @week() == after(was, move)
+      :go_back(morning) => went_back(shown, @week(), morning)
+      :give_up | :put_away => @week() is none
+    }
+  }
+
+  // Only the move that ends a week can mark a contact as told, and nothing takes a mark away.
+  claim if change is not :play(_) { @told == old @told }
+  claim if result and change is :play(_) and @week() returns value and value is some(now) {
+    every contact: Contact {
+      @told.has(contact) == (old @told.has(contact) or (@important == contact and was_said(now)))
+    }
+  }
+
+  if @week() != shown { return false }
+  match change {
+    :begin(important) => @start_over(important)
+    :play(move) => return @record(move)
+    :go_back(morning) => @rewind(morning)
+    :give_up | :put_away => @start_over(none)
+  }
+
+  true
+}
+
 spec fn was_said(week: Week) -> Bool { sunday.outcome(week) is some(it) and it.verdict != :unsaid }
 
+// The messages of earlier days are all that's left, so the counts are those of that morning.
+spec fn went_back(from: Week?, to: Week?, morning: Day) -> Bool {
+  if from is some(was) and Int(Day.monday) <= Int(morning) <= Int(was.day) {
+    to is some(now)
+      and now.important == was.important
+      and now.day == morning
+      and now.sent == was.sent.filter(message => Int(message.day) < Int(morning))
+  } else {
+    true
+  }
+}
+
 // Returns false, and records nothing, if the move breaks a rule.
-pub fn Diary.record(edit self, move: Move) -> Bool {
+fn Diary.record(edit self, move: Move) -> Bool {
   claim result or identical(self, old self)
   claim result == (old @week() is some(was) and after(was, move) is not none)
 
@@ -119,7 +170,7 @@ pub fn Diary.record(edit self, move: Move) -> Bool {
 }
 
 // With none, this goes back to choosing whom Sunday is for.
-pub fn Diary.start_over(edit self, important: Contact?) {
+fn Diary.start_over(edit self, important: Contact?) {
   claim @week() == if important is some(contact) { first_morning(contact) } else { none }
   claim @told == old @told
 
@@ -128,15 +179,9 @@ pub fn Diary.start_over(edit self, important: Contact?) {
 }
 
 // Goes back to the morning of a day, and forgets what was sent since.
-pub fn Diary.rewind(edit self, morning: Day) {
+fn Diary.rewind(edit self, morning: Day) {
   claim @important == old @important and @told == old @told
-
-  // The messages of earlier days are all that's left, so the counts are those of that morning.
-  claim if old @week() is some(was) and Int(Day.monday) <= Int(morning) <= Int(was.day) {
-    @week() is some(now)
-      and now.day == morning
-      and now.sent == was.sent.filter(message => Int(message.day) < Int(morning))
-  }
+  claim went_back(old @week(), @week(), morning)
 
   var day = Int(Day.monday), kept = 0
   while day < Int(morning) and kept < @moves.size {

@@ -50,8 +50,8 @@ pub fn play(important: Contact, style: Style, seed: u64) -> Week {
 pub fn diary_of(week: Week) -> Diary {
   var diary = Diary { important: week.important }
   for message in week.sent.filter(message => message.day != :last_week) {
-    if diary.week()?.day != message.day { expect diary.record(:sleep) }
-    expect diary.record(:send(message.to, message.sentence.phrases))
+    if diary.week()?.day != message.day { expect diary.apply(diary.week(), :play(:sleep)) }
+    expect diary.apply(diary.week(), :play(:send(message.to, message.sentence.phrases)))
   }
 
   diary

@@ -94,7 +94,7 @@ view Result(week: Week, outcome: Outcome) {
       }
     </ul>
     <div class="row">
-      <button class="primary" disabled={not @has_settled} on.click={game.start_over(none)}>
+      <button class="primary" disabled={not @has_settled} on.click={game.put_away()}>
         "Live another week"
       </button>
       <button on.click={game.show_ending(false)}>"Reread the chats"</button>

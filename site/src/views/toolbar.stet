@@ -17,7 +17,7 @@ pub view Toolbar(week: Week) {
     restart on week
 
     ask_to_rewind.stop()
-    ask_to_start_over.stop()
+    ask_to_give_up.stop()
   }
 
   <div class="toolbar">
@@ -34,7 +34,7 @@ pub view Toolbar(week: Week) {
       for day in Day.all[1..=Int(week.day)] {
         <menus.MenuItem on.click={ask_to_rewind(day)}>"To {day.title} morning"</menus.MenuItem>
       }
-      <menus.MenuItem on.click={ask_to_start_over()}>"Choose another sentence"</menus.MenuItem>
+      <menus.MenuItem on.click={ask_to_give_up()}>"Choose another sentence"</menus.MenuItem>
     </menus.Menu>
   </div>
   if @shows_help {
@@ -70,7 +70,7 @@ action ask_to_rewind(morning: Day) {
   }
 }
 
-action ask_to_start_over() {
+action ask_to_give_up() {
   skip if running
 
   if await dialog.confirm(
@@ -78,6 +78,6 @@ action ask_to_start_over() {
     detail: "Its messages will be lost.",
     accept: "Give it up",
   ) {
-    game.start_over(none)
+    game.give_up()
   }
 }

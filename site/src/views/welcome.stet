@@ -51,7 +51,7 @@ view Choice(contact: Contact) {
     </div>
     <p class="line"><Phrases draft={sunday.note(contact).phrases}/></p>
     <p class="stakes">{stakes(contact)}</p>
-    <button class="plain" on.click={game.start_over(contact)}>
+    <button class="plain" on.click={game.play_for(contact)}>
       "Play for {contact.title}"<Icon name={icons.arrow_right}/>
     </button>
   </article>
