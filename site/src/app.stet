@@ -5,8 +5,12 @@ import ./views/desk { Desk }
 import ./views/ending { Ending }
 import ./views/welcome { Welcome }
 
-// Messages are only unsent once the player has said yes to that.
-claim before game.rewind(_) { dialog.confirm returned true }
+// A week is only cut short once the player has said yes to that, and there's no other way to save.
+claim before game.save(change) {
+  if change.needs_a_yes() { dialog.confirm returned true }
+}
+
+claim never uses Storage.set except [game.save]
 
 view Page() {
   match game.current {

@@ -19,6 +19,8 @@ pub Diary is Json
 // Everything that a player can do to the save. `put_away` is for a week that's over.
 pub type Change = begin(Contact) | play(Move) | go_back(morning: Day) | give_up | put_away
 
+pub spec fn Change.needs_a_yes(self) -> Bool { self is :go_back(_) | :give_up }
+
 fn make(edit week: Week, move: Move) -> Bool {
   match move {
     :send(to, draft) => week.send(to, draft)
@@ -87,12 +89,17 @@ pub fn Diary.week(self) -> Week? {
 }
 
 // `shown` is the week that the player was looking at. Returns false, and changes nothing, if
-// another tab has changed the week since, or if the move breaks a rule.
+// another tab has changed the week since, or if the week doesn't allow the change.
 pub fn Diary.apply(edit self, shown: Week?, change: Change) -> Bool {
   claim result or identical(self, old self)
-  claim result
-    == (old @week() == shown
-      and if change is :play(move) { shown is some(was) and after(was, move) is not none })
+  claim result == (old @week() == shown and allows(shown, change))
+
+  // Short of going back or giving up, nothing loses a message of a week that's still being played.
+  claim if old @week() is some(was) and not was.is_over() and not change.needs_a_yes() {
+    if @week() returns value {
+      value is some(now) and now.important == was.important and now.sent.starts_with(was.sent)
+    }
+  }
 
   claim if result {
     match change {
@@ -113,13 +120,24 @@ pub fn Diary.apply(edit self, shown: Week?, change: Change) -> Bool {
 
   if @week() != shown { return false }
   match change {
-    :begin(important) => @start_over(important)
+    :begin(important) if shown is none => @start_over(important)
     :play(move) => return @record(move)
     :go_back(morning) => @rewind(morning)
-    :give_up | :put_away => @start_over(none)
+    :give_up => @start_over(none)
+    :put_away if shown is some(week) and week.is_over() => @start_over(none)
+    :begin(_) | :put_away => return false
   }
 
   true
+}
+
+spec fn allows(week: Week?, change: Change) -> Bool {
+  match change {
+    :begin(_) => week is none
+    :play(move) => week is some(was) and after(was, move) is not none
+    :go_back(_) | :give_up => true
+    :put_away => week is some(was) and was.is_over()
+  }
 }
 
 spec fn was_said(week: Week) -> Bool { sunday.outcome(week) is some(it) and it.verdict != :unsaid }

@@ -42,3 +42,9 @@ test "a Sunday that went well is remembered in later weeks" {
   diary.start_over(:boss)
   expect diary == Diary { important: :boss, told: [:sweetheart] }
 }
+
+test "a week that's still being played is neither put away nor replaced" {
+  var diary = Diary { important: :mom, moves: [yes_to_boss] }
+  expect not diary.apply(diary.week(), each(Change.begin(:boss), Change.put_away))
+  expect diary.moves == [yes_to_boss]
+}
