@@ -1,5 +1,5 @@
 import test_tabs { css, open_tab, wait }
-import ../playing { resume_at_last_question, say_whatever }
+import ../playing { compose, resume_at_last_question, say_whatever }
 import ../rules/players { play }
 
 test "every screen fits its window, even when the scores are at their highest" with test_tabs {
@@ -33,4 +33,17 @@ test "sending a message scrolls the chat back to its end" with test_tabs {
   say_whatever(tab)
   last = tab.bounding_box(css(".bubble:last-child"))
   expect last.y + last.height <= tab.bounding_box(css(".composer")).y
+}
+
+test "on a phone, a reply doesn't scroll the page away from what's being read" with test_tabs {
+  tab = open_tab("/")
+  tab.resize(360, 680)
+  tab.click("Play for Gordon")
+  compose(tab, "Ooh, tiger,|I'll|do it|kind regards.")
+  tab.click("Send")
+  tab.scroll_by(css(".note"), 0, 2000)
+  moods = tab.bounding_box(css(".people"))
+  expect moods.y < 680.0
+  wait(5s)
+  expect tab.bounding_box(css(".people")) == moods
 }

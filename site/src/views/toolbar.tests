@@ -70,3 +70,13 @@ test "a question about going back is withdrawn when another tab plays on" {
   say_whatever(other)
   expect not tab.is_visible("Unsend it all") and tab.count(css(".unanswered")) == 2
 }
+
+test "a reply that arrives while the menu is open leaves the focus in the menu" {
+  tab = begin("Gordon")
+  compose(tab, "Ooh, tiger,|I'll|do it|kind regards.")
+  tab.click("Send")
+  tab.press_in("Go back", "enter")
+  wait(5s)
+  tab.press("enter")
+  expect tab.is_visible("Unsend it all")
+}
