@@ -118,6 +118,9 @@ pub fn send() {
 action deliver(contact: Contact, lines: Int) {
   restart if running
 
+  // The player may have gone elsewhere meanwhile, so this moves neither the focus nor the scroll.
+  claim never uses Window
+
   for lines_left in reverse 1..=lines {
     @typing = Typing { contact, lines_left }
     await sleep(time_to_type)

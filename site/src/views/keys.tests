@@ -1,5 +1,5 @@
-import test_tabs { css, wait }
-import ../playing { begin, last_bubble }
+import test_tabs { BrowserTab, css, open_tab, wait }
+import ../playing { begin, count_tab_stops, last_bubble }
 
 with test_tabs
 
@@ -33,4 +33,33 @@ test "the keys leave the draft alone while the help is open" {
   expect tab.texts(css(".draft")) == ["Tap a suggestion"]
   tab.press("1")
   expect tab.texts(css(".draft")) == ["Sorry,"]
+}
+
+// Begins a new week on the page, and taps a whole sentence.
+fn write_afresh(tab: BrowserTab) {
+  tab.store(:local, "diary", `{"important":"boss"}`)
+  tab.reload()
+  for _ in 0..4 { tab.press("1") }
+}
+
+// This doesn't go by the element's text, which may change.
+fn focused_place(tab: BrowserTab) -> List<Text?> {
+  if tab.count(css(":focus")) == 0 { return [] }
+  ["id", "class", "aria-label"].map(name => tab.attribute(css(":focus"), name))
+}
+
+test "wherever the player puts the focus during a reply, it stays there" {
+  set_time_limit(2m)
+  tab = open_tab("/")
+  write_afresh(tab)
+  for stop in 1..count_tab_stops(tab) {
+    write_afresh(tab)
+    tab.press("enter")
+    tab.focus(css("h1"))
+    for _ in 0..stop { tab.press("tab") }
+    expect tab.is_visible("Gordon is typing…")
+    place = focused_place(tab)
+    wait(5s)
+    expect focused_place(tab) == place
+  }
 }
