@@ -109,6 +109,7 @@ pub fn send() {
 
   // The messages are in a reversed column, whose scroll position counts from the newest.
   Window.scroll("messages", 0, 0)
+  Window.focus("next")
   lines = chat.lines((@current else return).thread(to))
   mine = lines.find_last_where(line => line is :mine(_)) else return
   deliver(to, lines.size - mine - 1)
@@ -127,7 +128,6 @@ action deliver(contact: Contact, lines: Int) {
   }
 
   @typing = none
-  if @open_chat == contact and @question is none { Window.focus("next") }
 }
 
 pub fn go_to_sleep() {

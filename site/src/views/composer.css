@@ -38,6 +38,15 @@ button { display: flex; align-items: center; justify-content: center; cursor: po
 .suggestion:hover, .next:hover { filter: brightness(1.08); transform: translateY(-2px); }
 .suggestion:active, .next:active { transform: translateY(1px); }
 
+.next[aria-disabled="true"] {
+  background: none;
+  color: var(--screen-muted);
+  font-size: 0.85rem;
+  font-weight: 400;
+  opacity: 1;
+  pointer-events: none;
+}
+
 .pin {
   position: absolute;
   top: -6px;

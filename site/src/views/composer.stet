@@ -3,7 +3,7 @@ import ../game
 import ../rules/phrases { Phrase }
 import ../rules/sunday
 import ../rules/week { Week }
-import ../story/scene { Day }
+import ../story/scene { Contact, Day }
 import ./habit { HabitIcon, Phrases }
 
 fn placeholder() -> Str {
@@ -39,9 +39,7 @@ pub view Composer(week: Week) {
       </button>
     </div>
     <div class="bar">
-      if game.is_typing {
-        <p>"{game.open_chat.title} is typing…"</p>
-      } else if game.can_send {
+      if game.can_send {
         <p>"That's a sentence. Send it, or delete and try another way."</p>
       } else if game.question is none {
         <WhatNext week={week}/>
@@ -71,18 +69,34 @@ view Suggestions(wanted: [Phrase]) {
   }
 }
 
-view WhatNext(week: Week) {
-  if game.next_waiting is some(contact) {
-    <button id="next" class="plain next" on.click={game.open(contact)}>
-      "Answer {contact.title}"<Icon name={icons.arrow_right}/>
-    </button>
-  } else if Day.all.get(Int(week.day) + 1) is some(tomorrow) {
-    <button id="next" class="plain next" on.click={game.go_to_sleep()}>
-      <Icon name={icons.moon}/>"Sleep until {tomorrow.title}"
-    </button>
-  } else {
-    <button id="next" class="plain next" on.click={game.show_ending(true)}>
-      "Put the phone down"
-    </button>
+type Next = wait | answer(Contact) | sleep(until: Day) | put_down
+
+fn what_next(today: Day) -> Next {
+  if game.is_typing { return :wait }
+  if game.next_waiting is some(contact) { return :answer(contact) }
+  if Day.all.get(Int(today) + 1) is some(tomorrow) { :sleep(tomorrow) } else { :put_down }
+}
+
+fn go_on(next: Next) {
+  match next {
+    :wait => return
+    :answer(contact) => game.open(contact)
+    :sleep(_) => game.go_to_sleep()
+    :put_down => game.show_ending(true)
   }
+}
+
+// This is one button throughout, so it can take the focus at "Send" and still have it after the
+// reply.
+view WhatNext(week: Week) {
+  live next = what_next(week.day)
+
+  <button id="next" class="plain next" aria-disabled={@next == :wait} on.click={go_on(@next)}>
+    match @next {
+      :wait => "{game.open_chat.title} is typing…"
+      :answer(contact) => { "Answer {contact.title}"<Icon name={icons.arrow_right}/> }
+      :sleep(until) => { <Icon name={icons.moon}/>"Sleep until {until.title}" }
+      :put_down => "Put the phone down"
+    }
+  </button>
 }

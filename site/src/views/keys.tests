@@ -10,7 +10,8 @@ test "a message can be written, mended and sent from the keyboard" {
   expect last_bubble(tab) == "With respect, I'll do it, kind regards."
 
   // Keys that are pressed while the reply is being typed do nothing.
-  tab.press("1")
+  for key in ["1", "enter"] { tab.press(key) }
+  expect tab.is_visible("Gordon is typing…")
   wait(5s)
   tab.press("enter")
   expect last_bubble(tab) == "Are you eating? Are you all right?"
