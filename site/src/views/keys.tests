@@ -18,6 +18,14 @@ test "a message can be written, mended and sent from the keyboard" {
   expect tab.texts(css(".draft")) == ["Tap a suggestion"]
 }
 
+test "Enter still sends after a click on the note" {
+  tab = begin("Gordon")
+  for _ in 0..4 { tab.press("1") }
+  tab.click(css(".note h2"))
+  tab.press("enter")
+  expect last_bubble(tab) == "Sorry, I should have offered, sorry again."
+}
+
 test "typing letters writes nothing, and says why just once" {
   tab = begin("Gordon")
   for key in ["n", "o"] { tab.press(key) }
