@@ -72,3 +72,30 @@ test "wherever the player puts the focus during a reply, it stays there" {
     expect focused_place(tab) == place
   }
 }
+
+test "Enter sends a whole sentence from anywhere, unless another control has its own use for it" {
+  set_time_limit(2m)
+  tab = open_tab("/")
+  write_afresh(tab)
+  for stop in 0..=count_tab_stops(tab) {
+    write_afresh(tab)
+    tab.focus(css("h1"))
+    for _ in 0..stop { tab.press("tab") }
+    is_taken = tab.count(css("button:focus:not(.send), summary:focus")) > 0
+    tab.press("enter")
+    expect tab.count(css(".mine")) == if is_taken { 1 } else { 2 }
+  }
+}
+
+test "Enter sends nothing from an open menu, or before the sentence is whole" {
+  tab = open_tab("/")
+  write_afresh(tab)
+  tab.click("Go back")
+  tab.press("enter")
+  tab.press("escape")
+  expect tab.count(css(".mine")) == 1
+
+  tab.click("Delete the last phrase")
+  tab.press_in(css("h1"), "enter")
+  expect tab.texts(css(".draft")) == ["Sorry, I should have offered"]
+}
