@@ -15,11 +15,18 @@ pub const commands: List<Command<Shortcut>> = [
 var listener = shortcuts.Listener()
 
 pub fn press(key: KeyEvent) {
+  // This isn't among the commands, which would take Enter away from the buttons.
+  if key.key == "Enter" and game.can_send and not is_on_a_control() { game.send() }
+
   match @listener.press(key, commands) {
     some(:tap(position)) => game.tap(position)
     some(:delete) => game.delete()
     none => if is_letter(key) { mourn_keyboard() }
   }
+}
+
+fn is_on_a_control() -> Bool {
+  Window.find("button, summary, [role=menu]", "id").any(((_, has_focus)) => has_focus)
 }
 
 fn is_letter(key: KeyEvent) -> Bool {
