@@ -47,3 +47,12 @@ test "on a phone, a reply doesn't scroll the page away from what's being read" w
   wait(5s)
   expect tab.bounding_box(css(".people")) == moods
 }
+
+test "on a phone that's held sideways, a short scroll reaches the suggestions" with test_tabs {
+  tab = open_tab("/")
+  tab.resize(844, 390)
+  tab.click("Play for Mom")
+  tab.scroll_by(css("h1"), 0, 200)
+  bar = tab.bounding_box(css(".composer .bar"))
+  expect bar.y + bar.height <= 390.0
+}
