@@ -56,3 +56,27 @@ test "on a phone that's held sideways, a short scroll reaches the suggestions" w
   bar = tab.bounding_box(css(".composer .bar"))
   expect bar.y + bar.height <= 390.0
 }
+
+test "in any window, scrolling down to the suggestions brings them into view" with test_tabs {
+  set_time_limit(2m)
+  tab = open_tab("/")
+  tab.click("Play for Mom")
+
+  var out_of_reach = List<(Int, Int)>()
+
+  // The widths are on each side of where the layout changes.
+  for width in [360, 760, 761, 1120, 1121] {
+    for height in [320, 440, 560, 680] {
+      tab.resize(width, height)
+      tab.scroll_by(css("h1"), 0, -2000)
+      was = tab.bounding_box(css(".composer .bar"))
+
+      // The wheel can stop a pixel short.
+      tab.scroll_by(css("h1"), 0, max(0.0, was.y + was.height - F64(height) + 2.0))
+      bar = tab.bounding_box(css(".composer .bar"))
+      if bar.y < 0.0 or bar.y + bar.height > F64(height) { out_of_reach.push((width, height)) }
+    }
+  }
+
+  expect out_of_reach == []
+}
