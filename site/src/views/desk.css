@@ -26,8 +26,12 @@ main {
 @media (max-width: 1120px) {
   .desk { max-width: 880px; }
   main { grid-template: "phone note" auto "phone workings" auto "phone people" 1fr / 390px minmax(0, 1fr); }
-  .phone-area { position: sticky; top: 12px; }
   .workings { margin-top: 0; }
+}
+
+/* The phone stays beside the panels, but only if all of it fits in the window. */
+@media (760px < width <= 1120px) and (min-height: 552px) {
+  .phone-area { position: sticky; top: 12px; }
 }
 
 @media (max-width: 760px) {
@@ -36,5 +40,4 @@ main {
   h1 { font-size: 1.1rem; }
   main { grid-template: "note" "phone" "workings" "people" / minmax(0, 1fr); gap: 10px; }
   .note-area { margin-top: 0; }
-  .phone-area { position: static; }
 }
