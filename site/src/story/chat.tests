@@ -77,6 +77,12 @@ test "Sunday's big answer gets no quip, even on a phrase that's new to the conta
   expect shown[shown.size - 1].starts_with("Well. Nineteen years")
 }
 
+test "Gordon doesn't forget on Sunday that he was refused on Saturday" {
+  shown = transcript(meant_thread(:boss, List.filled(6, Gist.yes) + [:no, :yes, :no]))
+  expect shown.any(line => line.contains("I'll do it myself"))
+  expect not shown.any(line => line.contains("nobody has ever just said it"))
+}
+
 // The remark on each answer, or "" for none. This looks back over the thread, and has no Memory.
 fn slow_remarks(contact: Contact, answers: [Sentence]) -> List<Text> {
   var made = List<Text>()

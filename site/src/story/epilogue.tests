@@ -20,3 +20,8 @@ test "the other two contacts' epilogues go by their moods" {
   expect after_week(contact, false).contains(if_content)
   expect after_week(contact, true).contains(if_strained)
 }
+
+test "Mom's epilogues fit a week in which she repainted the room and fixed her own printer" {
+  expect not after_sunday(:mom, false, true).contains("salmon")
+  expect not after_week(:mom, false).contains("Spanish")
+}
