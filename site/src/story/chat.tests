@@ -1,5 +1,6 @@
 import random
 import ../rules/grammar { Gist }
+import ./epilogue
 import ./threads { meant_thread, tapped_thread, thread_of }
 
 const to_boss: List<Phrase> = [:sorry, :i_will, :drop_everything, :kind_regards]
@@ -147,5 +148,48 @@ test "a whole chat matches a slow model" (contact: Contact, seed: u64) {
       thread = tapped_thread(contact, taps[..answered])
       expect transcript(thread) == slow_transcript(contact, thread.answers)
     }
+  }
+}
+
+// What's only so in some weeks: words that take it for granted, the day that settles it, and the
+// answers after which it's so.
+table details(contact: Contact) -> List<(Text, Day, List<Gist>)> {
+  :boss       => [
+    ("fourteen", :monday, [:yes]),
+    ("colin", :monday, [:no]),
+    ("a fan", :tuesday, [:yes]),
+    ("chorus", :wednesday, [:yes]),
+    ("struggling", :thursday, [:no]),
+    ("my fault", :friday, [:no]),
+  ]
+  :mom        => [
+    ("the lasagna", :monday, [:no]),
+    ("spanish", :tuesday, [:yes]),
+    ("salmon", :wednesday, [:yes, :dodge]),
+    ("repaint", :wednesday, [:no]),
+    ("coats", :thursday, [:yes]),
+  ]
+  :sweetheart => [
+    ("your watch", :monday, [:yes]),
+    ("rough week", :tuesday, [:no]),
+    ("noodles", :friday, [:yes]),
+    ("hated the house", :saturday, [:no]),
+  ]
+}
+
+test "no line or epilogue takes for granted what didn't happen that week" (
+  contact: Contact,
+  gists: [Gist; 9],
+) {
+  shown = transcript(meant_thread(contact, gists))
+  endings = [true, false].flat_map(is_strained => [
+    Text(epilogue.after_week(contact, is_strained)),
+    Text(epilogue.after_sunday(contact, true, is_strained)),
+    Text(epilogue.after_sunday(contact, false, is_strained)),
+  ])
+  for (words, day, answers) in details(contact) {
+    if answers.has(gists[Int(day)]) { continue }
+    asked = transcript(meant_thread(contact, gists[..Int(day)])).size
+    expect (shown[asked..] + endings).filter(line => line.lower_ascii().contains(words)) == []
   }
 }
