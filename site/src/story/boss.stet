@@ -142,7 +142,7 @@ pub const scenes: List<Scene> = [
     ],
     hoped_for: :yes,
     yes: "Knew I could count on you. See you in twenty minutes.",
-    no: "Well. Nineteen years, and nobody has ever just said it. All right. Go and have your Sunday.",
+    no: "Well. Nineteen years, and you're the first to turn down a lanyard. All right. Go and have your Sunday.",
     dodge: "I'm not hearing a no. I've laminated the lanyard.",
   },
 ]

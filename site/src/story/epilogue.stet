@@ -10,7 +10,7 @@ pub table after_sunday(contact: Contact, was_said: Bool, is_strained: Bool) -> S
   :mom        | true  | false => "She's there in forty minutes, with a lasagna. You talk until it's dark. Nothing is fixed yet, but now there are two of you who know."
   :mom        | true  | true  => "She comes at once. She says that it explains a very strange week of messages, and reads several aloud. You laugh, and then the other thing, and she stays."
   :mom        | false | false => "She sends a picture of the cat, and you send nothing back, because there's no suggestion for it. She'll ask again at Thanksgiving. She keeps the bed made."
-  :mom        | false | true  => "She tells Carol that you're doing very well, apparently. Then she sits for a while in the salmon room, with her phone face up."
+  :mom        | false | true  => "She tells Carol that you're doing very well, apparently. Then she sits for a while in your old room, with her phone face up."
   :sweetheart | true  | false => "You run to the bench. Jules takes the job, and you both look up flights. Kevin returns your affection by unscrewing something important."
   :sweetheart | true  | true  => "Jules loves you too, and would like to know why the rest of the week read like a hostage note. You explain on the bench. Halifax gets a maybe."
   :sweetheart | false | false => "Jules takes the job. There are postcards, funny ones, and then fewer. In June you get a new phone, and the first thing that you type on it is three words long."
@@ -21,7 +21,7 @@ pub table after_sunday(contact: Contact, was_said: Bool, is_strained: Bool) -> S
 pub table after_week(contact: Contact, is_strained: Bool) -> Str {
   :boss       | false => "Gordon describes you in a meeting as “one of ours”."
   :boss       | true  => "Gordon has booked a room for Monday. Denise from HR is bringing a folder."
-  :mom        | false => "Mom has printed out your messages. They came out in Spanish."
+  :mom        | false => "Mom has printed out your messages. It took three hours."
   :mom        | true  => "Mom has asked Carol whether a child can be hacked."
   :sweetheart | false => "Jules has asked Halifax for another week to think."
   :sweetheart | true  => "Jules has started packing, and labels the boxes with care."
