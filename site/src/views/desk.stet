@@ -11,7 +11,7 @@ import ./race { Race }
 import ./toolbar { Toolbar }
 
 pub view Desk(week: Week) {
-  <div class="desk" on.keydown={keys.press(event)}>
+  <div class="desk" on.keydown={keys.press(event)} on.keydown.enter={keys.press_enter()}>
     <header>
       // Taking the focus also scrolls back to the top, from wherever the last screen was left.
       <h1 tabindex="-1" autofocus>"Suggested Replies Only"</h1>

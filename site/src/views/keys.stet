@@ -15,9 +15,6 @@ pub const commands: List<Command<Shortcut>> = [
 var listener = shortcuts.Listener()
 
 pub fn press(key: KeyEvent) {
-  // This isn't among the commands, which would take Enter away from the buttons.
-  if key.key == "Enter" and game.can_send and not is_on_a_control() { game.send() }
-
   match @listener.press(key, commands) {
     some(:tap(position)) => game.tap(position)
     some(:delete) => game.delete()
@@ -25,8 +22,10 @@ pub fn press(key: KeyEvent) {
   }
 }
 
-fn is_on_a_control() -> Bool {
-  Window.find("button, summary, [role=menu]", "id").any(((_, has_focus)) => has_focus)
+// Enter isn't among the commands, which would take it away from the buttons.
+pub fn press_enter() {
+  controls = Window.find("button, summary, [role=menu]", "id")
+  if game.can_send and not controls.any(((_, has_focus)) => has_focus) { game.send() }
 }
 
 fn is_letter(key: KeyEvent) -> Bool {
