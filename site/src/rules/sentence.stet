@@ -66,6 +66,23 @@ pub proof fn always_continues(question: Question, draft: [Phrase]) {
   claim continuations(question, draft).size >= 3
 }
 
+// Nothing that the grammar lists is left out of the running.
+pub proof fn listed_is_offered(
+  question: Question,
+  opener: Phrase,
+  stem: Phrase,
+  completion: Phrase,
+  gist: Gist,
+) {
+  claim grammar.openers(question).all(it => continuations(question, []).has(it))
+  claim grammar.stems(question).all(it => continuations(question, [opener]).has(it))
+  claim if means(question, stem, completion, gist) {
+    continuations(question, [opener, stem]).has(completion)
+      and grammar.endings(gist)
+        .all(it => continuations(question, [opener, stem, completion]).has(it))
+  }
+}
+
 // No clause is ambiguous, so a sentence means the same however it opens and ends.
 pub proof fn has_one_meaning(question: Question, stem: Phrase, completion: Phrase) {
   claim every one: Gist {

@@ -107,6 +107,11 @@ pub fn outcome(week: Week) -> Outcome? {
   }
 }
 
+// Nobody is put off before the player has sent anything.
+pub proof fn starts_on_good_terms(important: Contact, contact: Contact) {
+  claim mood.warmth(Week(important).thread(contact)) >= 0
+}
+
 pub table Star     | label: Str {
   said_it          | "Said it"
   word_for_word    | "Word for word"

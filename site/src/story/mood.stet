@@ -71,6 +71,20 @@ pub fn warmth(thread: Thread) -> Int {
   total
 }
 
+// That also holds of one plain answer among others, which matters because last week's messages to
+// Mom and Jules weren't plain.
+pub proof fn plain_costs_nothing(before: Thread, after: Thread, answer: Sentence) {
+  require after.contact == before.contact and after.answers == before.answers + [answer]
+  require is_plain(after.contact, answer)
+  claim warmth(after) >= warmth(before)
+
+  spec answered = before.answers.size
+  prove every at in 0..answered { points(after, at) == points(before, at) }
+  prove range_list(0, answered).sum(at => points(after, at))
+    == range_list(0, answered).sum(at => points(before, at))
+  prove points(after, answered) >= 0
+}
+
 pub fn of(thread: Thread) -> Mood {
   claim result.is_strained() == (warmth(thread) < 0)
   claim never panics
