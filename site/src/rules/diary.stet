@@ -84,6 +84,7 @@ fn replay(important: Contact, moves: [Move]) -> (Week, Size) {
 
 pub fn Diary.week(self) -> Week? {
   claim result?.important == @important
+  claim never panics
 
   replay(try @important, @moves).0
 }
@@ -93,6 +94,7 @@ pub fn Diary.week(self) -> Week? {
 pub fn Diary.apply(edit self, shown: Week?, change: Change) -> Bool {
   claim result or identical(self, old self)
   claim result == (old @week() == shown and allows(shown, change))
+  claim never panics
 
   // Short of going back or giving up, nothing loses a message of a week that's still being played.
   claim if old @week() is some(was) and not was.is_over() and not change.needs_a_yes() {

@@ -40,6 +40,7 @@ pub fn ranked(said: [Phrase], question: Question, draft: [Phrase]) -> List<Phras
 pub fn suggestions(said: [Phrase], question: Question, draft: [Phrase]) -> List<Phrase> {
   spec candidates = continuations(question, draft)
   claim result.size == min(3, candidates.size)
+  claim never panics
   claim every phrase in result { candidates.has(phrase) }
   claim every later in 0..result.size {
     every earlier in 0..later { not outranks(said, result[later], result[earlier]) }

@@ -89,6 +89,7 @@ pub data Outcome { answer: Sentence, verdict: Verdict, strained: List<Contact> }
 
 pub fn outcome(week: Week) -> Outcome? {
   claim (result is not none) == week.is_over()
+  claim never panics
   claim if result is some(found) {
     // What's judged is the answer to the big question, whatever anyone's mood.
     week.thread(week.important).answers.get(8) == found.answer

@@ -94,6 +94,8 @@ pub fn lines(thread: Thread) -> List<Line> {
       and result[result.size - 1] == :theirs(scenes[8].reply(answer.gist))
   }
 
+  claim never panics
+
   var shown = List<Line>(), memory = Memory { contact: thread.contact }
   for at, scene in script.scenes(thread.contact) {
     // The memory is just the answers so far, and each claim above holds of the scenes so far.
