@@ -1,6 +1,7 @@
 import ./players { diary_of, play }
 
 const yes_to_boss: Move = :send(:boss, [:sorry, :i_will, :do_it, :kind_regards])
+const saved_week: Str = embed "saved_week.json"
 const unsuggested: Move = :send(:mom, [:to_be_clear, :im_not, :on_track, :thats_final])
 
 test "nothing is recorded before a week is begun" {
@@ -25,6 +26,13 @@ test "a forged message is dropped with all that follows it, and the week goes on
 test "a saved week reads back the same" (important: Contact, seed: u64) {
   played = play(important, :careless, seed)
   expect json.decode<Diary>(json.encode(diary_of(played))).week() == played
+}
+
+// A save is played again under today's rules, so a change of balance can cut players' weeks short.
+test "a week that was saved by an earlier version still plays to the same ending" {
+  week = json.decode<Diary>(saved_week).week() else panic("there's no week")
+  expect week.sent.size == 3 + 20
+  expect sunday.outcome(week)?.answer.text() == "Honestly, I'm not okay, and I miss you."
 }
 
 test "rewinding keeps just the days before that morning" {
