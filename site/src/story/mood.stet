@@ -78,11 +78,10 @@ pub proof fn plain_costs_nothing(before: Thread, after: Thread, answer: Sentence
   require is_plain(after.contact, answer)
   claim warmth(after) >= warmth(before)
 
+  // The earlier answers are worth what they were.
   spec answered = before.answers.size
-  prove every at in 0..answered { points(after, at) == points(before, at) }
   prove range_list(0, answered).sum(at => points(after, at))
     == range_list(0, answered).sum(at => points(before, at))
-  prove points(after, answered) >= 0
 }
 
 pub fn of(thread: Thread) -> Mood {
