@@ -66,10 +66,12 @@ pub fn save_after(week: Week, moves: Int) -> Text {
   json.encode(diary)
 }
 
-// Opens the page on a week that's been played up to its last message.
-pub fn resume_at_last_question(week: Week) -> BrowserTab {
+pub fn open_on(save: Str) -> BrowserTab {
   tab = open_tab("/")
-  tab.store(:local, "diary", save_after(week, 6 * 4 + 1))
+  tab.store(:local, "diary", save)
   tab.reload()
   tab
 }
+
+// Opens the page on a week that's been played up to its last message.
+pub fn resume_at_last_question(week: Week) -> BrowserTab { open_on(save_after(week, 6 * 4 + 1)) }

@@ -1,8 +1,22 @@
-import test_tabs { css }
-import ../playing { begin, compose, open_chat, resume_at_last_question, say, say_whatever }
+import test_tabs { BrowserTab, css }
+import ../playing {
+  begin, compose, open_chat, open_on, resume_at_last_question, save_after, say, say_whatever,
+}
 import ../rules/phrases { Phrase }
 import ../rules/players { play }
 import ../rules/ranking { suggestions }
+
+const no_way_left =
+  "There's no way left to say it this week. Go back to an earlier morning, or see it through."
+
+fn practice(phrases: Str) -> Text {
+  "If you were asked now, {phrases} would be crowded out. Practice these, or their colors, in any chat."
+}
+
+// Opens the page after this many moves of a week in which the first suggestion is always taken.
+fn drift(important: Contact, moves: Int) -> BrowserTab {
+  open_on(save_after(play(important, :lazy, 0), moves))
+}
 
 test "the note says how far each phrase has to go, and moves with practice in another chat"
     with test_tabs {
@@ -38,4 +52,82 @@ test "what the tips say is always on offer really is" (said: List<Phrase>) {
   expect suggestions(said, :check_in, [:sorry]).has(:im_not)
   expect suggestions(said, :favor, [:sorry, :i_will, :circle_back])
     .any(phrase => phrase.habit == :honest)
+}
+
+test "the note says when there's no way left, until the big question comes" with test_tabs {
+  tab = drift(:mom, 5 * 4)
+  say_whatever(tab)
+  expect tab.texts(css(".summary")) == [practice("4 phrases")]
+
+  tab.click("Answer Mom")
+  say_whatever(tab)
+  expect tab.texts(css(".summary")) == [no_way_left]
+  expect tab.texts(css(".standing")) == [6, 6, 2, 4].map(points => "{points} points short")
+  tab.reload()
+  expect tab.texts(css(".summary")) == [no_way_left]
+  say_whatever(tab)
+  expect tab.texts(css(".summary")) == [no_way_left]
+  tab.click("Sleep until Sunday")
+  expect tab.texts(css(".summary")) == [no_way_left]
+
+  say_whatever(tab)
+  expect tab.texts(css(".summary"))
+    == ["It's time, and you're missing 4 phrases. Get as close as you can."]
+  say_whatever(tab)
+  expect tab.is_visible("Put the phone down")
+}
+
+test "going back from a lost Sunday brings back the advice to practice" with test_tabs {
+  tab = drift(:mom, 6 * 4)
+  expect tab.texts(css(".summary")) == [no_way_left]
+  for target in ["Go back", "To Saturday morning", "Unsend it all"] { tab.click(target) }
+  expect tab.texts(css(".summary")) == [practice("4 phrases")]
+}
+
+// Two messages are left, and few of the ways to send them are any good.
+fn narrow_saturday() -> BrowserTab {
+  tab = drift(:sweetheart, 5 * 4)
+  say(tab, "Sorry,|I'd hate to|promise anything|and I miss you.")
+  tab.click("Answer Mom")
+  say_whatever(tab)
+  tab.click("Answer Jules")
+  expect tab.texts(css(".standing"))
+    == ["3 points short", "1 point short", "1 point short", "ready"]
+  expect tab.texts(css(".summary")) == [practice("3 phrases")]
+  tab
+}
+
+test "the note doesn't give up while there's a way, even one that loses ground" with test_tabs {
+  tab = narrow_saturday()
+  say(tab, "Sorry,|I don't deserve|this|and I mean it.")
+  expect tab.texts(css(".standing"))
+    == ["3 points short", "1 point short", "2 points short", "ready"]
+  expect tab.texts(css(".summary")) == [practice("3 phrases")]
+
+  tab.click("Sleep until Sunday")
+  say(tab, "Sorry,|I'm probably|okay|and I mean it.")
+  expect tab.texts(css(".standing")) == ["3 points short", "ready", "ready", "ready"]
+  say(tab, "Sorry,|I love|you|and I mean it.")
+  tab.click("Put the phone down")
+  expect tab.texts(css("h1")) == ["You said it, more or less."]
+}
+
+test "a message can lose the week without moving the note's lines, but a draft can't"
+    with test_tabs {
+  tab = narrow_saturday()
+  lines = tab.texts(css(".standing"))
+  for _ in 0..4 { tab.press("1") }
+  expect tab.texts(css(".summary")) == [practice("3 phrases")]
+  tab.click("Send")
+  expect tab.texts(css(".standing")) == lines
+  expect tab.texts(css(".summary")) == [no_way_left]
+}
+
+test "on a phone, where the summary is otherwise only spoken, a lost week shows it" with test_tabs {
+  tab = drift(:mom, 6 * 4)
+  tab.resize(360, 680)
+  summary = tab.bounding_box(css(".summary"))
+  expect summary.width > 300.0 and not tab.overflows_horizontally(css(".summary"))
+  bar = tab.bounding_box(css(".composer .bar"))
+  expect summary.y >= 0.0 and bar.y + bar.height <= 680.0
 }
