@@ -2,9 +2,10 @@
 // control against a save that the tab hasn't seen.
 import random
 import test_tabs { BrowserTab, css, open_tab, wait }
-import ./playing { bar, begin, count_tab_stops, open_chat, save_after }
+import ./playing { bar, begin, count_tab_stops, open_chat, open_on, save_after }
 import ./rules/phrases { Habit }
-import ./rules/players { play }
+import ./rules/players { Style, play }
+import ./rules/sunday
 import ./story/script
 
 data Sent { to: Contact, day: Int, phrases: List<Phrase> }
@@ -29,16 +30,33 @@ fn Model.waiting(self) -> List<Contact> {
 }
 
 fn Model.bar(self, to: Contact, taps: [Phrase]) -> List<Phrase> {
-  var points = List.filled(Phrase.all.size, 0)
-  for used in @sent.flat_map(it => it.phrases) {
-    for phrase in Phrase.all.filter(it => it.habit == used.habit) {
-      points[Int(phrase)] += if phrase == used { 3 } else { 1 }
-    }
+  used = @sent.flat_map(it => it.phrases)
+  asked = script.scenes(to)[@sent.count(it => it.to == to)].question
+  scored = sentence.continuations(asked, taps).map(phrase => {
+    (used.sum(it => if it == phrase { 3 } else { Int(it.habit == phrase.habit) }), phrase)
+  })
+
+  scored.sorted_by(((points, phrase)) => (-points, Int(phrase)))[..3].map(it => it.1)
+}
+
+// Tries every way to play on from these taps, as far as the big question.
+fn Model.could_say_it(self, taps: [Phrase]) -> Bool {
+  to = @waiting().first() else return Model { ..self, day: @day + 1 }.could_say_it([])
+  if @sent.count(it => it.day == 7) == 1 {
+    wanted = sunday.note(to).phrases
+    return @bar(to, wanted[..1]).has(wanted[1]) and @bar(to, wanted[..2]).has(wanted[2])
   }
 
-  asked = script.scenes(to)[@sent.count(it => it.to == to)].question
-  fitting = sentence.continuations(asked, taps)
-  Phrase.all.filter(it => fitting.has(it)).sorted_by(it => -points[Int(it)])[..3]
+  if taps.size < 4 {
+    return @bar(to, taps).any(tap => @could_say_it(taps + [tap]))
+  }
+
+  Model { ..self, sent: @sent + [Sent { to, day: @day, phrases: taps }] }.could_say_it([])
+}
+
+// That's judged from Saturday's second message until Sunday's first.
+fn Model.is_lost(self) -> Bool {
+  @sent.count(it => it.day == 6) >= 2 and not @sent.any(it => it.day == 7) and not @could_say_it([])
 }
 
 fn expect_same(tab: BrowserTab, model: Model, contact: Contact) {
@@ -47,6 +65,7 @@ fn expect_same(tab: BrowserTab, model: Model, contact: Contact) {
   expect tab.count(css(".unanswered")) == model.waiting().size
   expect tab.texts(css(".strengths b"))
     == Habit.all.map(habit => "{used.count(it => it.habit == habit)}")
+  expect tab.has_text(css(".summary"), "no way left") == model.is_lost()
 
   open_chat(tab, contact.title)
   expect tab.texts(css(".mine .phrase"))
@@ -105,6 +124,35 @@ test "a week played in two tabs, with reloads and going back, matches a plain mo
   }
 
   expect detours.is_empty() and tabs[0].is_visible("Put the phone down")
+}
+
+test "any weekend's note says that there's no way left exactly when the model finds none" (
+  important: Contact,
+  style: Style,
+  seed: u64,
+) with test_tabs {
+  set_time_limit(2m)
+  week = play(important, style, seed)
+  weekdays =
+    week.sent[..18].map(it => Sent { to: it.to, day: Int(it.day), phrases: it.sentence.phrases })
+  var model = Model { important, day: 6, sent: weekdays }, rng = random.new(seed)
+  tab = open_on(save_after(week, 5 * 4))
+  while model.sent.size < 23 {
+    if model.waiting().is_empty() {
+      model.day += 1
+      tab.click("Sleep until Sunday")
+    } else {
+      waiting = model.waiting()
+      answer(
+        tab,
+        edit model,
+        waiting[rng.below(waiting.size)],
+        List.filled_by(4, _ => rng.below(3)),
+      )
+    }
+
+    expect_same(tab, model, important)
+  }
 }
 
 // Each screen from which the save can be changed: how many moves lead to it, and what's then
