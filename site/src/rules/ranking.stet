@@ -109,3 +109,48 @@ pub fn autopilot(said: [Phrase], question: Question) -> List<Phrase> {
 
   draft
 }
+
+spec fn are_all_drafts(
+  drafts: [List<Phrase>],
+  said: [Phrase],
+  question: Question,
+  taps: Int,
+) -> Bool {
+  (every draft in drafts { draft.size == taps and is_suggested(said, question, draft) })
+    and every draft: List<Phrase> {
+      if draft.size == taps and is_suggested(said, question, draft) { drafts.has(draft) }
+    }
+}
+
+// Every whole answer that can be made by tapping suggestions.
+pub fn answers(said: [Phrase], question: Question) -> List<List<Phrase>> {
+  claim are_all_drafts(result, said, question, sentence_size)
+
+  var drafts: List<List<Phrase>> = [[]]
+  for taps in 0..sentence_size {
+    invariant are_all_drafts(drafts, said, question, taps)
+
+    longer = drafts.flat_map(draft => suggestions(said, question, draft).map(tap => draft + [tap]))
+    prove every draft in longer {
+      draft.size == taps + 1 and is_suggested(said, question, draft)
+    }
+
+    prove every draft: List<Phrase> {
+      if draft.size == taps + 1 and is_suggested(said, question, draft) { longer.has(draft) }
+    } by {
+      taps_are_accepted(said, question, draft[..taps], draft[taps])
+      prove draft == draft[..taps] + [draft[taps]]
+      prove drafts.has(draft[..taps])
+    }
+
+    drafts = longer
+  }
+
+  drafts
+}
+
+// The opener makes no difference to the stems and completions that are suggested.
+pub proof fn opener_is_free(said: [Phrase], question: Question, draft: [Phrase], other: [Phrase]) {
+  require 1 <= draft.size <= 2 and other.size == draft.size and draft[1..] == other[1..]
+  claim suggestions(said, question, draft) == suggestions(said, question, other)
+}

@@ -82,6 +82,8 @@ pub fn Week.said(self) -> List<Phrase> {
       == @sent.sum(message => message.sentence.phrases.count(other => other == phrase))
   }
 
+  claim result.size == sentence_size * @sent.size
+
   proof counts_add_up(@sent)
   @sent.flat_map(message => message.sentence.phrases)
 }

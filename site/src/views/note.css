@@ -8,10 +8,12 @@ li { display: flex; align-items: center; gap: 8px; margin: 0; padding: 3px 0; bo
 .ready .standing { color: #17603f; }
 
 .summary { margin: 10px 0 2px; font-size: 0.82rem; line-height: 1.4; }
+.lost { color: #9c2a17; font-weight: 700; }
 details { margin: 0; padding: 0; border: 0; font-size: 0.82rem; }
 summary { padding: 2px 0; color: inherit; }
 
-/* On a phone the note is a strip, so that it fits on the screen along with the suggestions. */
+/* On a phone the note is a strip, so that it fits on the screen along with the suggestions.
+   Its summary is only spoken, unless the week is lost, which its lines can't show. */
 @media (max-width: 760px) {
   .note { padding: 8px 10px 4px; rotate: none; }
   .note::before, .note :global(.habit-dot) { display: none; }
@@ -20,6 +22,7 @@ summary { padding: 2px 0; color: inherit; }
   li { display: block; border: 0; }
   .words { padding-bottom: 1px; border-bottom: 3px solid var(--habit); font-size: min(3.9vw, 1.05rem); white-space: nowrap; }
   .standing { margin-top: 4px; font-size: min(2.6vw, 0.72rem); }
-  .summary { position: absolute; width: 1px; height: 1px; overflow: hidden; clip-path: inset(50%); }
+  .summary { margin: 2px 0; font-size: 0.75rem; line-height: 1.25; }
+  .summary:not(.lost) { position: absolute; width: 1px; height: 1px; overflow: hidden; clip-path: inset(50%); }
   summary { padding: 0; font-size: 0.75rem; }
 }

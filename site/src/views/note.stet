@@ -1,6 +1,7 @@
 // The sticky note with Sunday's sentence, and how near each of its phrases is to the bar.
 import icons { Icon }
 import ../game
+import ../rules/outlook
 import ../rules/sunday { Standing }
 import ../rules/week { Week }
 import ../story/scene { Contact }
@@ -12,7 +13,11 @@ table tip(contact: Contact) -> Str {
   :sweetheart => "Flirting helps the first phrase, but too much of it will bury the third."
 }
 
-fn summary(week: Week, missing: Int) -> Text {
+fn summary(week: Week, missing: Int, is_lost: Bool) -> Text {
+  if is_lost {
+    return "There's no way left to say it this week. Go back to an earlier morning, or see it through."
+  }
+
   phrases = missing.with_noun("phrase", "phrases")
   if week.is_over() { return "It's been said, one way or another." }
   if week.thread(week.important).open_scene()?.question.is_the_big_one() else false {
@@ -33,13 +38,14 @@ fn summary(week: Week, missing: Int) -> Text {
 pub view StickyNote(week: Week) {
   live forecast = sunday.note(week.important).forecast(game.said)
   live missing = @forecast.count(standing => not standing.is_suggested())
+  live is_lost = outlook.is_out_of_reach(week)
 
   <section class="note sticky">
     <h2>"On Sunday, tell {week.important.title}:"</h2>
     <ol>
       for standing in @forecast key standing.phrase { <NoteLine standing={standing}/> }
     </ol>
-    <p class="summary" role="status">{summary(week, @missing)}</p>
+    <p class="summary" class.lost={@is_lost} role="status">{summary(week, @missing, @is_lost)}</p>
     <details><summary>"Stuck?"</summary>{tip(week.important)}</details>
   </section>
 }

@@ -131,3 +131,13 @@ test "on a phone, where the summary is otherwise only spoken, a lost week shows 
   bar = tab.bounding_box(css(".composer .bar"))
   expect summary.y >= 0.0 and bar.y + bar.height <= 680.0
 }
+
+test "having no way left replaces even the news that you could say it now" {
+  expect summary(Week(:mom), 0, true) == no_way_left
+}
+
+test "the help warns that the note can't always tell" with test_tabs {
+  tab = begin("Mom")
+  tab.click("How to play")
+  expect tab.has_text(css(".help"), "A week can be lost before the note can tell")
+}

@@ -23,7 +23,7 @@ proof fn filter_keeps_order(sent: [Message], contact: Contact) {
   }
 }
 
-proof fn everyone_counts(sent: [Message]) {
+pub proof fn everyone_counts(sent: [Message]) {
   claim sent.size == count_to(sent, :boss) + count_to(sent, :mom) + count_to(sent, :sweetheart)
 
   if sent.size > 0 { everyone_counts(sent[..sent.size - 1]) }

@@ -1,0 +1,142 @@
+// Whether Sunday's sentence can still be said. That's only judged near the end of the week, since
+// each message that's left multiplies the ways to go on by 81.
+import ../story/scene { Contact }
+import ../story/script
+import ./grammar { Question }
+import ./phrases { Phrase }
+import ./ranking
+import ./sentence { sentence_size }
+import ./sunday
+import ./week { Week, count_to, everyone_counts }
+
+// The answer to the big question is the 23rd message, counting last week's three.
+fn messages_left(week: Week) -> Int { 22 - week.sent.size }
+
+// What Sunday's first message answers.
+fn small_talk(important: Contact) -> Question { script.scenes(important)[7].question }
+
+// Whether the note's middle two phrases would be suggested, if the big question came now.
+fn is_on_offer(important: Contact, said: [Phrase]) -> Bool {
+  note = sunday.note(important)
+  ranking.suggestions(said, note.question, note.phrases[..1]).has(note.phrases[1])
+    and ranking.suggestions(said, note.question, note.phrases[..2]).has(note.phrases[2])
+}
+
+// Whether some first message on Sunday would leave them on offer.
+spec fn is_winnable(important: Contact, said: [Phrase]) -> Bool {
+  any draft: List<Phrase> {
+    draft.size == sentence_size
+      and (said + draft).size <= Size.max_items()
+      and ranking.is_suggested(said, small_talk(important), draft)
+      and is_on_offer(important, said + draft)
+  }
+}
+
+fn has_way_on_sunday(important: Contact, said: [Phrase]) -> Bool {
+  claim result == is_winnable(important, said)
+
+  ranking.answers(said, small_talk(important)).any(draft => is_on_offer(important, said + draft))
+}
+
+// Whether Saturday's last message could go to this contact, and leave a way.
+fn has_way_through(week: Week, to: Contact) -> Bool {
+  claim result == any draft: List<Phrase> {
+    week.accepts(to, draft) and is_winnable(week.important, week.said() + draft)
+  }
+
+  scene = week.thread(to).open_scene() else return false
+  ranking.answers(week.said(), scene.question)
+    .any(draft => has_way_on_sunday(week.important, week.said() + draft))
+}
+
+pub fn is_out_of_reach(week: Week) -> Bool {
+  claim never panics
+  claim result == match messages_left(week) {
+    1 => not is_winnable(week.important, week.said())
+    2 => every to: Contact {
+      every draft: List<Phrase> {
+        if week.accepts(to, draft) { not is_winnable(week.important, week.said() + draft) }
+      }
+    }
+    else => false
+  }
+
+  match messages_left(week) {
+    1 => not has_way_on_sunday(week.important, week.said())
+    2 => not Contact.all.any(to => has_way_through(week, to))
+    else => false
+  }
+}
+
+spec fn leads_to(week: Week, later: Week) -> Bool {
+  later.important == week.important and later.sent.starts_with(week.sent)
+}
+
+// Nobody who's told that there's no way left could have gone on to say it. They're told so again
+// after any last message on Saturday, and every Sunday that follows ends with it unsaid.
+pub proof fn saturday_is_too_late(week: Week, evening: Week) {
+  require messages_left(week) == 2 and is_out_of_reach(week)
+  require messages_left(evening) == 1 and leads_to(week, evening)
+  claim is_out_of_reach(evening)
+
+  spec message = evening.sent[20]
+  prove evening.sent[..20] == week.sent and evening.sent == week.sent + [message]
+  prove evening.said() == week.said() + message.sentence.phrases
+  everyone_counts(evening.sent)
+  everyone_counts(week.sent)
+  prove every contact: Contact { count_to(evening.sent, contact) == 7 }
+  prove count_to(week.sent, message.to) == 6
+  prove week.day == :saturday
+  prove week.accepts(message.to, message.sentence.phrases)
+}
+
+pub proof fn sunday_is_too_late(week: Week, ended: Week) {
+  require messages_left(week) == 1 and is_out_of_reach(week) and leads_to(week, ended)
+  claim if sunday.outcome(ended) is some(found) { found.verdict == :unsaid }
+
+  if ended.is_over() {
+    spec first = ended.sent[21].sentence.phrases
+    spec last = ended.sent[22].sentence.phrases
+    spec note = sunday.note(week.important)
+    everyone_counts(week.sent)
+    prove count_to(week.sent, week.important) == 7
+    prove ended.sent[..21] == week.sent and ended.sent[..22] == week.sent + [ended.sent[21]]
+    prove ended.sent[21].to == week.important
+    prove ranking.is_suggested(week.said(), small_talk(week.important), first)
+    prove not is_on_offer(week.important, week.said() + first)
+    sunday.said_is_heard(week.important, last)
+    prove ended.sent[..22].flat_map(other => other.sentence.phrases) == week.said() + first
+    prove ranking.is_suggested(week.said() + first, note.question, last)
+    if last[1] == note.phrases[1] {
+      ranking.opener_is_free(week.said() + first, note.question, last[..1], note.phrases[..1])
+      ranking.opener_is_free(week.said() + first, note.question, last[..2], note.phrases[..2])
+    }
+  }
+}
+
+// Nor is anyone given false hope. If the two phrases are on offer, a whole answer can be made of
+// them.
+pub proof fn on_offer_is_enough(important: Contact, said: [Phrase]) {
+  spec note = sunday.note(important)
+
+  require is_on_offer(important, said)
+
+  claim any draft: List<Phrase> {
+    draft.size == sentence_size
+      and ranking.is_suggested(said, note.question, draft)
+      and draft[1..3] == note.phrases[1..3]
+  }
+
+  ranking.never_stranded(said, note.question, [])
+  spec start: List<Phrase> = [
+    ranking.suggestions(said, note.question, [])[0],
+    note.phrases[1],
+    note.phrases[2],
+  ]
+  ranking.opener_is_free(said, note.question, start[..1], note.phrases[..1])
+  ranking.opener_is_free(said, note.question, start[..2], note.phrases[..2])
+  ranking.never_stranded(said, note.question, start)
+  spec ending = ranking.suggestions(said, note.question, start)[0]
+  ranking.taps_are_accepted(said, note.question, start, ending)
+  prove ranking.is_suggested(said, note.question, start + [ending])
+}
