@@ -1,0 +1,1 @@
+// What the page says when it couldn't use the save, or make a change to it.
