@@ -189,7 +189,11 @@ test "no control on any screen changes a week that its tab hasn't shown" with te
     for _ in 0..stop { tab.press("tab") }
     tab.press("enter")
     expect tab.stored(:local, "diary") == missed
-    if tab.texts(css(".note h2")) == ["On Sunday, tell Mom:"] { has_caught_up = true }
+
+    // Whichever control it was, the player is told why they're looking at another week.
+    is_caught_up = tab.texts(css(".note h2")) == ["On Sunday, tell Mom:"]
+    expect tab.has_text(css("body"), "so that didn't go through") == is_caught_up
+    if is_caught_up { has_caught_up = true }
   }
 
   expect has_caught_up

@@ -1,6 +1,9 @@
+import json
 import test_tabs { BrowserTab, css, open_tab, role }
-import ../playing { begin, compose, open_on, save_after, say_whatever }
-import ../rules/players { play }
+import ../playing { bar, begin, compose, open_on, save_after, say_whatever }
+import ../rules/diary { Diary }
+import ../rules/players { diary_of, play }
+import ../story/scene { Day }
 
 with test_tabs
 
@@ -61,4 +64,105 @@ test "a message that's refused because the save has gone doesn't write a new one
   tab.click("Send")
   expect tab.stored(:local, "diary") is none
   expect tab.is_visible("Play for Mom") and notices(tab) == [behind]
+}
+
+// Saves of a week of drifting for Mom. A `broken` one has a bad move after that many good ones, and
+// a `nameless` one has moves but doesn't say whom they're for.
+type Moves = Int where 0 <= it <= 26
+type Save = missing | garbled | nameless | sound(Moves) | broken(Moves)
+
+fn Save.text(self, drifted: Diary) -> Text? {
+  match self {
+    :missing => none
+    :garbled => Text("oops")
+    :nameless => json.encode(Diary { moves: drifted.moves })
+    :sound(moves) => json.encode(Diary { ..drifted, moves: drifted.moves[..moves] })
+    :broken(good) => {
+      var moves = drifted.moves
+      moves.insert(good, :send(:boss, [:sorry, :i_love, :you, :sorry_again]))
+      json.encode(Diary { ..drifted, moves })
+    }
+  }
+}
+
+fn Save.notices(self) -> List<Text> {
+  match self {
+    :missing | :sound(_) => []
+    :garbled | :nameless => [unreadable]
+    :broken(good) => [cut_short(Day.all[1 + good / 4].title)]
+  }
+}
+
+test "wherever a save breaks off, the notice names the day that's shown" {
+  drifted = diary_of(play(:mom, :lazy, 0))
+  tab = open_tab("/")
+  for good in 0..=26 {
+    for save in [Save.sound(good), Save.broken(good)] {
+      tab.store(:local, "diary", save.text(drifted))
+      expect tab.texts(css(".today")) == [Day.all[1 + good / 4].title]
+      expect notices(tab) == save.notices()
+    }
+  }
+
+  tab.click("Put the phone down")
+  expect notices(tab) == [cut_short("Sunday")]
+}
+
+// A plain model of one tab: the save that it last saw, and how many moves it's showing.
+data Model { stored: Save, seen: Save, shown: Int?, is_behind: Bool = false }
+
+// A tab goes on with the week that it has, if the save is garbled under it.
+fn Model.catch_up(edit self) {
+  if @stored != @seen { @is_behind = false }
+  @seen = @stored
+  match @stored {
+    :missing | :nameless => @shown = none
+    :sound(moves) | :broken(moves) => @shown = moves
+    :garbled => {}
+  }
+}
+
+fn make_next_move(tab: BrowserTab, shown: Int?) {
+  moves = shown else return tab.click("Play for Mom")
+  if bar(tab).is_empty() { tab.click(css(".next")) }
+  if moves % 4 != 3 { say_whatever(tab) }
+}
+
+type Step = heard(Save) | missed(Save) | reload | move
+
+test "whatever happens to the save, the notices are true of it, and only a move changes it" (
+  steps: [Step; 8],
+) {
+  set_time_limit(2m)
+  drifted = diary_of(play(:mom, :lazy, 0))
+  tab = open_tab("/")
+  var model = Model { stored: :missing, seen: :missing, shown: none }
+  for step in steps {
+    match step {
+      :heard(save) | :missed(save) => {
+        if save == model.stored { continue }
+        tab.store(:local, "diary", save.text(drifted), is_heard: step is :heard(_))
+        model.stored = save
+        if step is :heard(_) { model.catch_up() }
+      }
+      :reload => {
+        tab.reload()
+        model = Model { stored: model.stored, seen: model.stored, shown: none }
+        model.catch_up()
+      }
+      :move => {
+        shown = copy model.shown
+        next = Moves.of(shown.map(moves => moves + 1) else 0) else continue
+        make_next_move(tab, shown)
+        model.catch_up()
+        model.is_behind = model.shown != shown
+        if not model.is_behind {
+          model = Model { stored: :sound(next), seen: :sound(next), shown: next }
+        }
+      }
+    }
+
+    expect notices(tab) == model.seen.notices() + if model.is_behind { [behind] } else { [] }
+    expect tab.stored(:local, "diary") == model.stored.text(drifted)
+  }
 }
