@@ -3,6 +3,7 @@ import ./game
 import ./rules/sunday
 import ./views/desk { Desk }
 import ./views/ending { Ending }
+import ./views/notices { Notices }
 import ./views/welcome { Welcome }
 
 // A week is only cut short once the player has said yes to that, and there's no other way to save.
@@ -13,6 +14,7 @@ claim before game.save(change) {
 claim never uses Storage.set except [game.save]
 
 view Page() {
+  <Notices/>
   match game.current {
     none => <Welcome/>
     some(week) => if game.shows_ending and sunday.outcome(week) is some(outcome) {

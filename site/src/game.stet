@@ -14,14 +14,23 @@ const time_to_type = 900ms
 // A contact who is typing, and how many of their lines haven't arrived yet.
 data Typing { contact: Contact, lines_left: Int }
 
-live saved = storage.slot("diary", Diary {}, on.outside_change: reset_screen())
+type Refused {}
+
+live saved = storage.slot("diary", Diary {}, on.outside_change: catch_up())
 var chosen_chat: Contact? = none
 var typing: Typing? = none
 
 pub var shows_ending = false
 pub var draft = List<Phrase>()
 
+// Whether a change was refused because this tab was behind, and the save hasn't changed since.
+pub var was_behind = false
+
 pub live current: Week? = @saved.value.week()
+pub live is_cut_short = not @saved.value.is_whole()
+
+// Moves that don't say whom they're for are as good as unreadable, since they give no week at all.
+pub live is_unreadable = @saved.is_unreadable or (@is_cut_short and @current is none)
 pub live told = @saved.value.told
 pub live said: List<Phrase> = @current?.said() else []
 pub live next_waiting: Contact? = Contact.all.first_where(contact => is_waiting(contact))
@@ -65,11 +74,33 @@ fn reset_screen() {
   @draft.clear()
 }
 
+fn catch_up() {
+  @was_behind = false
+  reset_screen()
+}
+
+// The slot doesn't report an outside change that it can't read.
+task notice_garbling {
+  run while @saved.is_unreadable
+
+  @was_behind = false
+}
+
 // A tab that was frozen hasn't heard of the newest save, so this may be refused. The tab then
-// catches up.
+// catches up. A refusal has to fail, or the slot would write its default where there's no save.
 fn save(change: Change) -> Bool {
   shown = copy @current
-  @saved.change(it => it.apply(shown, change))
+  @saved.change(it => if not it.apply(shown, change) { fail Refused {} }) catch _ {
+    if @current != shown {
+      @was_behind = true
+      Window.scroll_into_view("save-notices")
+    }
+
+    return false
+  }
+
+  @was_behind = false
+  true
 }
 
 pub fn play_for(important: Contact) {

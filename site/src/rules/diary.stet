@@ -89,6 +89,22 @@ pub fn Diary.week(self) -> Week? {
   replay(try @important, @moves).0
 }
 
+// Whether every saved move is in the week.
+pub fn Diary.is_whole(self) -> Bool {
+  claim result == (@moves.size == moves_in(@week()))
+  claim never panics
+
+  important = @important else return @moves.is_empty()
+  good_moves = replay(important, @moves).1
+  proof every_move_shows(important, @moves[..good_moves])
+  good_moves == @moves.size
+}
+
+// The messages since Monday morning, and the nights.
+spec fn moves_in(week: Week?) -> Int {
+  if week is some(it) { it.sent.size - 3 + Int(it.day) - Int(Day.monday) } else { 0 }
+}
+
 // `shown` is the week that the player was looking at. Returns false, and changes nothing, if
 // another tab has changed the week since, or if the week doesn't allow the change.
 pub fn Diary.apply(edit self, shown: Week?, change: Change) -> Bool {

@@ -1,5 +1,6 @@
 import json
-import test_tabs { BrowserTab, css, open_tab, role }
+import random { Rng }
+import test_tabs { BrowserTab, css, open_tab, role, wait }
 import ../playing { bar, begin, compose, open_on, save_after, say_whatever }
 import ../rules/diary { Diary }
 import ../rules/players { diary_of, play }
@@ -66,6 +67,65 @@ test "a message that's refused because the save has gone doesn't write a new one
   expect tab.is_visible("Play for Mom") and notices(tab) == [behind]
 }
 
+test "a tab that was behind a broken save says both, and a reload leaves just the one" {
+  tab = open_tab("/")
+  tab.store(:local, "diary", forged_thursday(), is_heard: false)
+  tab.click("Play for Gordon")
+  wait(1m)
+  expect notices(tab) == [cut_short("Tuesday"), behind]
+  tab.reload()
+  expect notices(tab) == [cut_short("Tuesday")]
+}
+
+test "going back mends a save that was cut short, in every tab" {
+  tab = open_on(forged_thursday())
+  other = open_tab("/")
+  expect notices(other) == [cut_short("Tuesday")]
+  for target in ["Go back", "To Tuesday morning", "Unsend it all"] { tab.click(target) }
+  expect notices(tab) == [] and notices(other) == []
+}
+
+test "a notice leaves the focus where it is, and the keys still work with nothing focused" {
+  tab = begin("Gordon")
+  tab.focus("Phrasebook")
+  tab.store(:local, "diary", forged_thursday())
+  expect notices(tab) == [cut_short("Tuesday")] and tab.is_focused("Phrasebook")
+  tab.click(role(:alert))
+  expect tab.count(css(":focus")) == 0
+  tab.press("1")
+  expect tab.texts(css(".draft")) == ["Sorry,"]
+}
+
+// Every notice is in the window, and above all of the page's controls.
+fn expect_in_the_clear(tab: BrowserTab, count: Int) {
+  boxes = tab.bounding_boxes(role(:alert))
+  controls = tab.bounding_boxes(css("button, summary"))
+  expect boxes.size == count and not tab.overflows_horizontally(css("html"))
+  for box in boxes {
+    expect box.y >= 0.0 and controls.all(control => control.y >= box.y + box.height)
+  }
+}
+
+test "in any window, a notice can be seen and covers no control" {
+  set_time_limit(2m)
+  (width, height) = each((360, 680), (844, 390), (800, 700), (1280, 800))
+  tab = open_on("oops")
+  tab.resize(width, height)
+  expect_in_the_clear(tab, 1)
+
+  // In the smaller windows, these clicks have to scroll down the page.
+  tab.store(:local, "diary", forged_thursday(), is_heard: false)
+  tab.click("Play for Jules")
+  expect_in_the_clear(tab, 2)
+  for _ in 0..4 { tab.click(css(".suggestion:first-child")) }
+  tab.store(:local, "diary", Save.broken(26).text(diary_of(play(:mom, :lazy, 0))), is_heard: false)
+  tab.click("Send")
+  expect_in_the_clear(tab, 2)
+  tab.click("Put the phone down")
+  tab.scroll_by(css("h1"), 0, -2000)
+  expect_in_the_clear(tab, 2)
+}
+
 // Saves of a week of drifting for Mom. A `broken` one has a bad move after that many good ones, and
 // a `nameless` one has moves but doesn't say whom they're for.
 type Moves = Int where 0 <= it <= 26
@@ -130,14 +190,20 @@ fn make_next_move(tab: BrowserTab, shown: Int?) {
 
 type Step = heard(Save) | missed(Save) | reload | move
 
-test "whatever happens to the save, the notices are true of it, and only a move changes it" (
-  steps: [Step; 8],
-) {
+fn draw_step(edit rng: Rng) -> Step {
+  moves = Moves(rng.below(27))
+  save = [Save.missing, :garbled, :nameless, :sound(moves), :broken(moves)][rng.below(5)]
+  [Step.heard(save), :missed(save), :missed(save), :reload, :move, :move][rng.below(6)]
+}
+
+test "whatever happens to the save, the notices are true of it, and only a move changes it" {
   set_time_limit(2m)
+  var rng = random.new(u64(each(0..8)))
   drifted = diary_of(play(:mom, :lazy, 0))
   tab = open_tab("/")
   var model = Model { stored: :missing, seen: :missing, shown: none }
-  for step in steps {
+  for _ in 0..50 {
+    step = draw_step(edit rng)
     match step {
       :heard(save) | :missed(save) => {
         if save == model.stored { continue }

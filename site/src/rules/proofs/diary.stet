@@ -23,6 +23,12 @@ proof fn days_are_nights(important: Contact, moves: [Move]) {
   if moves.size > 0 { days_are_nights(important, moves[..moves.size - 1]) }
 }
 
+proof fn every_move_shows(important: Contact, moves: [Move]) {
+  claim if played(important, moves) is some(week) { moves_in(week) == moves.size }
+
+  if moves.size > 0 { every_move_shows(important, moves[..moves.size - 1]) }
+}
+
 // Later moves add nothing to the days that are over.
 proof fn the_past_stays(important: Contact, moves: [Move], kept: Int) {
   require 0 <= kept <= moves.size
