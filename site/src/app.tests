@@ -49,6 +49,18 @@ test "flirting with Jules crowds out professional language, and Mom never hears 
   expect tab.texts(css(".bubble")) == before
 }
 
+test "Mom tells someone who has only apologized that they've apologized" {
+  tab = begin("Mom")
+  drift_through_day(tab)
+  say_whatever(tab)
+  tab.click("Answer Mom")
+  say_whatever(tab)
+  expect tab.texts(css(".bubble")).reversed()[1..3] == [
+    "That's 5 times you've apologized to me. What have you done?",
+    "Sorry, I should have offered, sorry again.",
+  ]
+}
+
 test "a draft stays in its own chat, and is dropped on leaving it" {
   tab = begin("Gordon")
   compose(tab, "Sorry,|I'll")

@@ -4,6 +4,11 @@ test "each contact remarks in their own voice" {
   expect on_phrase(:sweetheart, :tiger) == "rawr. sorry. i'm at work"
 }
 
+test "Jules doesn't take an email for socks, or socks for an email" {
+  expect on_phrase(:sweetheart, :per_my_email) == "did you just per-my-last-email me"
+  expect on_phrase(:sweetheart, :wearing_socks) == "no socks. scandalous"
+}
+
 test "a remark on a habit gives the real count" {
   times = each(5, 12)
   expect on_habit(each(Contact.all), each(Habit.all), times).contains("hat's {times} ")
