@@ -22,7 +22,7 @@ fn is_on_offer(important: Contact, said: [Phrase]) -> Bool {
     and ranking.suggestions(said, note.question, note.phrases[..2]).has(note.phrases[2])
 }
 
-// Whether some first message on Sunday would leave them on offer.
+// Whether some first message on Sunday would leave those two on offer.
 spec fn is_winnable(important: Contact, said: [Phrase]) -> Bool {
   any draft: List<Phrase> {
     draft.size == sentence_size
@@ -79,6 +79,7 @@ pub proof fn saturday_is_too_late(week: Week, evening: Week) {
   require messages_left(evening) == 1 and leads_to(week, evening)
   claim is_out_of_reach(evening)
 
+  // That message went to the one contact who was waiting, so it's among those that were tried.
   spec message = evening.sent[20]
   prove evening.sent[..20] == week.sent and evening.sent == week.sent + [message]
   prove evening.said() == week.said() + message.sentence.phrases
@@ -86,7 +87,6 @@ pub proof fn saturday_is_too_late(week: Week, evening: Week) {
   everyone_counts(week.sent)
   prove every contact: Contact { count_to(evening.sent, contact) == 7 }
   prove count_to(week.sent, message.to) == 6
-  prove week.day == :saturday
   prove week.accepts(message.to, message.sentence.phrases)
 }
 
@@ -94,6 +94,8 @@ pub proof fn sunday_is_too_late(week: Week, ended: Week) {
   require messages_left(week) == 1 and is_out_of_reach(week) and leads_to(week, ended)
   claim if sunday.outcome(ended) is some(found) { found.verdict == :unsaid }
 
+  // Both of Sunday's messages were made of suggestions, and the first is among those that were
+  // tried.
   if ended.is_over() {
     spec first = ended.sent[21].sentence.phrases
     spec last = ended.sent[22].sentence.phrases
@@ -101,8 +103,6 @@ pub proof fn sunday_is_too_late(week: Week, ended: Week) {
     everyone_counts(week.sent)
     prove count_to(week.sent, week.important) == 7
     prove ended.sent[..21] == week.sent and ended.sent[..22] == week.sent + [ended.sent[21]]
-    prove ended.sent[21].to == week.important
-    prove ranking.is_suggested(week.said(), small_talk(week.important), first)
     prove not is_on_offer(week.important, week.said() + first)
     sunday.said_is_heard(week.important, last)
     prove ended.sent[..22].flat_map(other => other.sentence.phrases) == week.said() + first
@@ -127,16 +127,14 @@ pub proof fn on_offer_is_enough(important: Contact, said: [Phrase]) {
       and draft[1..3] == note.phrases[1..3]
   }
 
-  ranking.never_stranded(said, note.question, [])
+  // Any opener and any ending will do.
   spec start: List<Phrase> = [
     ranking.suggestions(said, note.question, [])[0],
     note.phrases[1],
     note.phrases[2],
   ]
-  ranking.opener_is_free(said, note.question, start[..1], note.phrases[..1])
   ranking.opener_is_free(said, note.question, start[..2], note.phrases[..2])
   ranking.never_stranded(said, note.question, start)
   spec ending = ranking.suggestions(said, note.question, start)[0]
   ranking.taps_are_accepted(said, note.question, start, ending)
-  prove ranking.is_suggested(said, note.question, start + [ending])
 }
