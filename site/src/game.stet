@@ -25,12 +25,12 @@ pub var draft = List<Phrase>()
 
 // Whether a change was refused because this tab was behind, and the save hasn't changed since.
 pub var was_behind = false
-
-pub live current: Week? = @saved.value.week()
 pub live is_cut_short = not @saved.value.is_whole()
 
 // Moves that don't say whom they're for are as good as unreadable, since they give no week at all.
 pub live is_unreadable = @saved.is_unreadable or (@is_cut_short and @current is none)
+
+pub live current: Week? = @saved.value.week()
 pub live told = @saved.value.told
 pub live said: List<Phrase> = @current?.said() else []
 pub live next_waiting: Contact? = Contact.all.first_where(contact => is_waiting(contact))
@@ -79,8 +79,8 @@ fn catch_up() {
   reset_screen()
 }
 
-// The slot doesn't report an outside change that it can't read.
-task notice_garbling {
+// Becoming unreadable is a change to the save too, but the slot doesn't report it as one.
+task forget_refusal {
   run while @saved.is_unreadable
 
   @was_behind = false
