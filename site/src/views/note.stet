@@ -46,7 +46,9 @@ pub view StickyNote(week: Week) {
       for standing in @forecast key standing.phrase { <NoteLine standing={standing}/> }
     </ol>
     <p class="summary" class.lost={@is_lost} role="status">{summary(week, @missing, @is_lost)}</p>
-    <details><summary>"Stuck?"</summary>{tip(week.important)}</details>
+    if @missing > 0 {
+      <details><summary>"Stuck?"</summary>{tip(week.important)}</details>
+    }
   </section>
 }
 

@@ -1,4 +1,4 @@
-import test_tabs { BrowserTab, css }
+import test_tabs { BrowserTab, css, open_tab }
 import ../playing {
   begin, compose, open_chat, open_on, resume_at_last_question, save_after, say, say_whatever,
 }
@@ -46,6 +46,20 @@ test "the note and the phone say when the big question has come" with test_tabs 
   expect tab.texts(css(".draft")) == ["This is the one"]
   say_whatever(tab)
   expect tab.texts(css(".summary")) == ["It's been said, one way or another."]
+}
+
+test "the tip is offered until the whole note is ready" with test_tabs {
+  week = play(:mom, :tactful, 0)
+  tab = open_tab("/")
+  var seen = Set<Int>()
+  for moves in 0..=26 {
+    tab.store(:local, "diary", save_after(week, moves))
+    ready = tab.count(css(".note .ready"))
+    expect tab.is_visible("Stuck?") == (ready < 4)
+    seen.add(ready)
+  }
+
+  expect seen.has(3) and seen.has(4)
 }
 
 test "what the tips say is always on offer really is" (said: List<Phrase>) {
