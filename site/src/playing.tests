@@ -1,8 +1,9 @@
 // Steps that the page tests share.
 import json
 import test_tabs { BrowserTab, css, open_tab, wait }
-import ./rules/players { diary_of }
+import ./rules/players { diary_of, play }
 import ./rules/week { Week }
+import ./story/scene { Contact }
 
 pub fn begin(name: Str) -> BrowserTab {
   tab = open_tab("/")
@@ -71,6 +72,21 @@ pub fn open_on(save: Str) -> BrowserTab {
   tab.store(:local, "diary", save)
   tab.reload()
   tab
+}
+
+// Opens the page after this many moves of a week in which the first suggestion is always taken.
+pub fn drift(important: Contact, moves: Int) -> BrowserTab {
+  open_on(save_after(play(important, :lazy, 0), moves))
+}
+
+pub fn warmths(tab: BrowserTab) -> List<Text> { tab.texts(css(".people .warmth")) }
+
+// Opens a contact in "Who's on the other end", reads their rows, and closes them again.
+pub fn reasons(tab: BrowserTab, name: Str) -> List<Text> {
+  tab.click(css(".people summary", showing: name))
+  rows = tab.texts(css(".people tbody tr"))
+  tab.click(css(".people summary", showing: name))
+  rows
 }
 
 // Opens the page on a week that's been played up to its last message.

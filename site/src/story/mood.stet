@@ -1,8 +1,8 @@
 // How a contact feels about you, from their own thread.
-import ../rules/grammar { Gist }
+import ../rules/grammar { Gist, Question }
 import ../rules/phrases { Habit }
 import ../rules/sentence { Sentence }
-import ./scene { Contact, Scene }
+import ./scene { Contact, Day, Scene }
 import ./script
 import ./thread { Thread }
 
@@ -12,6 +12,11 @@ pub table Mood | label: Str {
   steady       | "Steady"
   warm         | "Warm"
 }
+
+// The warmth at which each mood begins. Anything lower is cold.
+pub const wary_from = -4
+pub const steady_from = 0
+pub const warm_from = 5
 
 pub fn Mood.is_strained(self) -> Bool { self is :cold | :wary }
 
@@ -34,8 +39,17 @@ fn gist_effect(scene: Scene, gist: Gist) -> Int {
   if gist == scene.hoped_for { 1 } else if gist == :dodge { -1 } else { 0 }
 }
 
+// What an answer's opener and ending each add to the contact's warmth.
+pub data Tone { opener: Int, ending: Int }
+
+fn tone_of(contact: Contact, answer: Sentence) -> Tone {
+  [opener, ending] = answer.manner() else panic("a sentence has one opener and one ending")
+  Tone { opener: liking(contact, opener.habit), ending: liking(contact, ending.habit) }
+}
+
 fn effect(contact: Contact, scene: Scene, answer: Sentence) -> Int {
-  gist_effect(scene, answer.gist) + answer.manner().sum(phrase => liking(contact, phrase.habit))
+  tone = tone_of(contact, answer)
+  gist_effect(scene, answer.gist) + tone.opener + tone.ending
 }
 
 // What the nth answer is worth: its meaning, its opener and its ending.
@@ -84,6 +98,51 @@ pub proof fn plain_costs_nothing(before: Thread, after: Thread, answer: Sentence
     == range_list(0, answered).sum(at => points(before, at))
 }
 
+// What one message did to the contact's warmth. `answer` is what its meaning added, and `warmth` is
+// where it left them.
+pub data Reason { day: Day, question: Question, gist: Gist, answer: Int, tone: Tone, warmth: Int }
+
+spec fn Reason.total(self) -> Int { @answer + @tone.opener + @tone.ending }
+
+spec fn explains(reason: Reason, thread: Thread, at: Int) -> Bool {
+  sent = thread.answers.get(at) else return false
+  scene = script.scenes(thread.contact).get(at) else return false
+  reason.day == scene.day
+    and reason.question == scene.question
+    and reason.gist == sent.gist
+    and reason.answer == Int(sent.gist == scene.hoped_for) - Int(sent.gist == :dodge)
+    and reason.tone.opener == liking(thread.contact, sent.phrases[0].habit)
+    and reason.tone.ending == liking(thread.contact, sent.phrases[3].habit)
+}
+
+pub fn reasons(thread: Thread) -> List<Reason> {
+  // There's one for each message that's been sent, oldest first, and none for an open question.
+  claim result.size == thread.answers.size
+  claim every at, reason in result { explains(reason, thread, at) }
+
+  // They add up, row by row, to the contact's warmth.
+  claim every at, reason in result { reason.warmth == result[..at + 1].sum(it => it.total()) }
+  claim result.sum(it => it.total()) == warmth(thread)
+  claim never panics
+
+  scenes = script.scenes(thread.contact)
+  var found = List<Reason>(), so_far = 0
+  for at, answer in thread.answers {
+    scene = scenes[at]
+    so_far += effect(thread.contact, scene, answer)
+    found.push(Reason {
+      day: scene.day,
+      question: scene.question,
+      gist: answer.gist,
+      answer: gist_effect(scene, answer.gist),
+      tone: tone_of(thread.contact, answer),
+      warmth: so_far,
+    })
+  }
+
+  found
+}
+
 pub fn of(thread: Thread) -> Mood {
   claim result.is_strained() == (warmth(thread) < 0)
   claim never panics
@@ -92,11 +151,11 @@ pub fn of(thread: Thread) -> Mood {
 }
 
 fn for_warmth(warmth: Int) -> Mood {
-  if warmth <= -5 {
+  if warmth < wary_from {
     :cold
-  } else if warmth < 0 {
+  } else if warmth < steady_from {
     :wary
-  } else if warmth < 5 {
+  } else if warmth < warm_from {
     :steady
   } else {
     :warm

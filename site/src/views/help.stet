@@ -17,6 +17,10 @@ pub view Help() {
     <p>
       "Sending a phrase gives it {points_per_use} points, and gives 1 point to every other phrase of its habit, in all three chats. Of the phrases that could come next, the three with the most points are suggested. A tie goes to the habit that's first above."
     </p>
+    <h3>"Why they feel that way"</h3>
+    <p>
+      "A mood comes from a warmth, which is shown beside it in “Who's on the other end”. The answer that someone hoped for adds 1, a dodge takes 1 away, and the opener and the ending each count for or against you. Open a contact there to see what every message added."
+    </p>
     <h3>"Practice for Sunday"</h3>
     <p>
       "Sunday ends with one big question, and the note has your answer. Its middle two phrases carry the meaning. You can practice a phrase without meaning it: “I won't let you down” teaches the phone “I won't”."

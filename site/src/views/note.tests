@@ -1,6 +1,6 @@
 import test_tabs { BrowserTab, css, open_tab }
 import ../playing {
-  begin, compose, open_chat, open_on, resume_at_last_question, save_after, say, say_whatever,
+  begin, compose, drift, open_chat, resume_at_last_question, save_after, say, say_whatever,
 }
 import ../rules/phrases { Phrase }
 import ../rules/players { play }
@@ -11,11 +11,6 @@ const no_way_left =
 
 fn practice(phrases: Str) -> Text {
   "If you were asked now, {phrases} would be crowded out. Practice these, or their colors, in any chat."
-}
-
-// Opens the page after this many moves of a week in which the first suggestion is always taken.
-fn drift(important: Contact, moves: Int) -> BrowserTab {
-  open_on(save_after(play(important, :lazy, 0), moves))
 }
 
 test "the note says how far each phrase has to go, and moves with practice in another chat"

@@ -1,10 +1,20 @@
-ul { display: grid; gap: 12px; margin: 0 0 10px; padding: 0; list-style: none; }
-li { --portrait-size: 48px; position: relative; display: flex; align-items: center; gap: 12px; margin: 0; }
-h3 { margin: 0; font: 700 0.95rem var(--font-sans); }
-small { color: var(--muted-foreground); font-size: 0.78rem; font-weight: 400; }
+ul { display: grid; grid-template-columns: minmax(0, 1fr); gap: 12px; margin: 0 0 10px; padding: 0; list-style: none; }
+li { --portrait-size: 48px; margin: 0; }
+details { margin: 0; padding: 0; border: 0; }
+summary { position: relative; display: flex; align-items: center; gap: 12px; padding: 0; font-weight: 400; }
+summary::after { position: absolute; top: 26px; right: 2px; margin: 0; }
+h3 { margin: 0 4.6em 0 0; font: 700 0.95rem var(--font-sans); }
+small { color: var(--muted-foreground); font-size: 0.78rem; font-weight: 400; white-space: nowrap; }
 
 .tastes { display: flex; flex-wrap: wrap; align-items: center; gap: 0 9px; margin: 1px 0 0; font-size: 0.76rem; }
 .tastes > span:first-child { width: 2.6em; color: var(--muted-foreground); }
 
-.mood { position: absolute; top: 0; right: 0; color: var(--good); font-size: 0.8rem; font-weight: 700; }
-.mood.strained { color: var(--bad); }
+.feeling { position: absolute; top: 0; right: 0; color: var(--good); font-size: 0.8rem; font-weight: 700; }
+.feeling.strained { color: var(--bad); }
+.scale { margin-bottom: 4px; }
+
+/* Six columns have to fit a narrow panel. */
+.reasons { margin: 6px -10px 0; }
+.reasons :global(:is(th, td)) { height: auto; padding: 3px 2px; font-size: 0.72rem; }
+.reasons :global(th) { font-size: 0.64rem; }
+.reasons :global(td:last-child) { font-weight: 700; }

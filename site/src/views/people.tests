@@ -1,5 +1,5 @@
 import test_tabs { css }
-import ../playing { begin, say }
+import ../playing { begin, compose, drift, reasons, say, warmths }
 
 test "each person's mood follows their own chat" with test_tabs {
   tab = begin("Gordon")
@@ -20,4 +20,51 @@ test "what each person likes and minds is listed" with test_tabs {
     == ["Professional"]
   expect tab.texts(css(".people li:nth-child(2) .tastes:nth-of-type(2) .habit-tag"))
     == ["Professional", "Flirty"]
+}
+
+test "each warmth is beside its mood, and the panel says where the moods begin" with test_tabs {
+  tab = begin("Mom")
+  expect tab.texts(css(".feeling")) == ["Steady 2", "Steady 0", "Steady 1"]
+  expect tab.texts(css(".scale"))
+    == ["Cold is a warmth of −5 or less. Wary begins at −4, Steady at 0 and Warm at 5."]
+}
+
+test "a contact opens to what each message added, oldest first" with test_tabs {
+  tab = drift(:mom, 3 * 4)
+  expect tab.texts(css(".feeling"))[2] == "Cold −6"
+  expect tab.count(css(".people tr")) == 0
+  expect reasons(tab, "Jules") == [
+    "Last week yes +1 +1 −1 1",
+    "Monday dodge −1 −1 −1 −2",
+    "Tuesday dodge −1 −1 −1 −5",
+    "Wednesday yes +1 −1 −1 −6",
+  ]
+}
+
+test "the keyboard opens a contact, whose rows gain a message only once it's sent" with test_tabs {
+  tab = begin("Mom")
+  compose(tab, "With respect,|I should|sleep instead|and I miss you.")
+  tab.press_in(css(".people li:first-child summary"), each("enter", "space"))
+  expect tab.texts(css(".people tr"))
+    == ["Day Meaning Answer Opener Ending Warmth", "Last week yes +1 0 +1 2"]
+  tab.click("Send")
+  expect tab.texts(css(".people tbody tr")) == ["Last week yes +1 0 +1 2", "Monday no 0 +1 −1 2"]
+  expect warmths(tab) == ["2", "0", "1"]
+}
+
+test "a whole week's rows have both of Sunday's messages, and fit a narrow panel" with test_tabs {
+  tab = drift(:sweetheart, 26)
+  tab.resize(each(320, 761, 1121), 680)
+  tab.click(css(".people summary", showing: "Jules"))
+  expect tab.texts(css(".people td:first-child"))[6..] == ["Saturday", "Sunday", "Sunday"]
+  expect tab.texts(css(".people td:nth-child(2)"))[4] == "owning up"
+  expect tab.texts(css(".people td:last-child")).last() == warmths(tab)[2]
+  expect tab.bounding_box(css(".reasons table")).width <= tab.bounding_box(css(".reasons")).width
+  expect not tab.overflows_horizontally(css("html"))
+}
+
+test "the help says where to find the reasons for a mood" with test_tabs {
+  tab = begin("Mom")
+  tab.click("How to play")
+  expect tab.has_text(css(".help"), "Open a contact there to see what every message added.")
 }
