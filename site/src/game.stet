@@ -3,6 +3,7 @@ import storage
 import ./rules/diary { Change, Diary }
 import ./rules/grammar { Question }
 import ./rules/phrases { Phrase }
+import ./rules/preview { Preview }
 import ./rules/ranking
 import ./rules/sentence { sentence_size }
 import ./rules/week { Week }
@@ -49,6 +50,12 @@ pub live bar: List<Phrase> =
 
 pub live is_big_moment = @question?.is_the_big_one() else false
 pub live can_send = @draft.size == sentence_size
+
+pub live draft_preview: Preview? = if @can_send and @current is some(week) {
+  preview.of(week, @open_chat, @draft)
+} else {
+  none
+}
 
 // A draft is only ever made of suggestions, so "Send" is never offered and then refused.
 tested claim if @question is some(asked) {

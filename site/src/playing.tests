@@ -79,6 +79,12 @@ pub fn drift(important: Contact, moves: Int) -> BrowserTab {
   open_on(save_after(play(important, :lazy, 0), moves))
 }
 
+pub fn preview_lines(tab: BrowserTab) -> List<Text> { tab.texts(css(".preview p")) }
+
+pub fn clear_draft(tab: BrowserTab) {
+  for _ in 0..4 { tab.press("backspace") }
+}
+
 pub fn warmths(tab: BrowserTab) -> List<Text> { tab.texts(css(".people .warmth")) }
 
 // Opens a contact in "Who's on the other end", reads their rows, and closes them again.

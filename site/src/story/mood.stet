@@ -143,6 +143,36 @@ pub fn reasons(thread: Thread) -> List<Reason> {
   found
 }
 
+// What an answer could do to the contact's warmth, as far as the player may know before it's sent.
+pub data Prospect { tone: Tone, now: Int, afterward: List<Int> }
+
+// This never looks at the question, so it can't give away what the contact hopes for.
+pub fn prospect(thread: Thread, answer: Sentence) -> Prospect {
+  spec toned = result.now + result.tone.opener + result.tone.ending
+  claim result.now == warmth(thread)
+  claim result.tone.opener == liking(thread.contact, answer.phrases[0].habit)
+  claim result.tone.ending == liking(thread.contact, answer.phrases[3].habit)
+  claim if answer.gist == :dodge {
+    result.afterward.size == 1 and result.afterward[0] == toned - 1
+  } else {
+    result.afterward.size == 2 and result.afterward[0] == toned and result.afterward[1] == toned + 1
+  }
+
+  tone = tone_of(thread.contact, answer)
+  now = warmth(thread)
+  base = now + tone.opener + tone.ending
+  Prospect {
+    tone,
+    now,
+    afterward: if answer.gist == :dodge { [base - 1] } else { [base, base + 1] },
+  }
+}
+
+// The moods that those warmths would give, each just once.
+pub fn Prospect.moods(self) -> List<Mood> {
+  Mood.all.filter(mood => @afterward.any(warmth => for_warmth(warmth) == mood))
+}
+
 pub fn of(thread: Thread) -> Mood {
   claim result.is_strained() == (warmth(thread) < 0)
   claim never panics

@@ -1,5 +1,7 @@
 .composer { display: grid; gap: 8px; padding: 8px 10px 10px; background: #100e15; outline: none; }
-.entry { display: flex; align-items: center; gap: 6px; }
+
+/* The buttons stay where they are when the draft takes another line. */
+.entry { display: flex; align-items: end; gap: 6px; }
 
 .draft {
   flex: 1;
@@ -19,8 +21,7 @@ button { display: flex; align-items: center; justify-content: center; cursor: po
 .round:disabled { opacity: 0.35; cursor: default; }
 .send:enabled { background: #f7f1e6; color: var(--ink); animation: beckon 1.6s infinite; }
 
-.bar { display: flex; gap: 6px; height: 68px; }
-.bar p { margin: auto; padding: 0 20px; color: var(--screen-muted); font-size: 0.85rem; text-align: center; }
+.bar { position: relative; display: flex; gap: 6px; height: 68px; }
 
 .suggestion, .next {
   flex: 1;

@@ -5,6 +5,7 @@ import ../rules/sunday
 import ../rules/week { Week }
 import ../story/scene { Contact, Day }
 import ./habit { HabitIcon, Phrases }
+import ./preview { DraftPreview }
 
 fn placeholder() -> Str {
   if game.is_big_moment { return "This is the one" }
@@ -39,13 +40,12 @@ pub view Composer(week: Week) {
       </button>
     </div>
     <div class="bar">
-      if game.can_send {
-        <p>"That's a sentence. Send it, or delete and try another way."</p>
-      } else if game.question is none {
+      if game.question is none {
         <WhatNext week={week}/>
       } else {
         <Suggestions wanted={sunday.note(week.important).phrases}/>
       }
+      <DraftPreview/>
     </div>
   </div>
 }

@@ -10,6 +10,10 @@ pub view Help() {
     <p>
       "A message is four taps. Answer the three chats in any order, and then sleep. You can delete a phrase and try another way, since the phone only learns from what you send."
     </p>
+    <h3>"Read it back before you send"</h3>
+    <p>
+      "Once a message is whole, the phone says how it will be taken, and what its opener and its ending will do to that person's warmth. What they hope to hear is for you to work out, so a yes or a no shows two results."
+    </p>
     <h3>"Everything you send becomes a habit"</h3>
     <p class="row">
       for habit in Habit.all { <HabitTag habit={habit}/> }

@@ -16,7 +16,7 @@
   display: flex;
   flex-direction: column;
   height: 100%;
-  overflow: hidden;
+  overflow: clip; /* With `hidden`, the preview would stick to this box and not to the window. */
   border-radius: 34px;
   background: #1b1823;
   color: #f4f0fa;

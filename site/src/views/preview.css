@@ -1,0 +1,18 @@
+/* The preview lies over the empty bar, so it moves nothing. If the window's edge cuts the bar off,
+   it slides up this track beside Send, and so is in view whenever Send is. */
+.preview-track { --reach: 10rem; position: absolute; inset: calc(-1 * var(--reach)) 46px auto 0; pointer-events: none; }
+.preview-track::before { content: ""; display: block; height: var(--reach); }
+
+.preview {
+  position: sticky;
+  bottom: 0;
+  padding: 2px 0 2px 6px;
+  background: #100e15;
+  color: #d6d1e2;
+  font-size: 0.8rem;
+  line-height: 1.3;
+}
+
+p { margin: 0; }
+.meaning, b { color: #f4f0fa; font-weight: 650; }
+.meaning { font-size: 0.86rem; }

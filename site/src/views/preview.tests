@@ -1,0 +1,138 @@
+import test_tabs { BrowserTab, css, wait }
+import ../playing { begin, clear_draft, compose, drift, open_chat, preview_lines, reasons, warmths }
+
+with test_tabs
+
+test "a whole draft says what it means, and what its tone will do" {
+  tab = begin("Mom")
+  expect warmths(tab) == ["2", "0", "1"]
+  compose(tab, "With respect,|I should|sleep instead")
+  expect preview_lines(tab) == []
+  compose(tab, "and I miss you.")
+  expect preview_lines(tab) == [
+    "Gordon will take this as a no.",
+    "Opener +1, ending −1.",
+    "Warmth from 2 to 2 or 3, Steady.",
+  ]
+
+  tab.click("Send")
+  expect preview_lines(tab) == []
+  expect reasons(tab, "Gordon") == ["Last week yes +1 0 +1 2", "Monday no 0 +1 −1 2"]
+}
+
+fn phrasebook(tab: BrowserTab) -> List<Text> {
+  tab.click("Phrasebook")
+  rows = tab.texts(css("dialog tbody tr"))
+  tab.click("Close")
+  rows
+}
+
+test "a preview changes nothing, and goes with the last phrase" {
+  tab = begin("Mom")
+  (book, save) = (phrasebook(tab), tab.stored(:local, "diary"))
+  compose(tab, "Ooh, tiger,|I should|sleep instead")
+  screen = tab.screen()
+  bubbles = tab.texts(css(".bubble"))
+  compose(tab, "and I miss you.")
+  wait(5s)
+  expect preview_lines(tab) == [
+    "Gordon will take this as a no.",
+    "Opener −2, ending −1.",
+    "Warmth from 2 to −1 or 0, Wary or Steady.",
+  ]
+  expect tab.texts(css(".feeling"))[0] == "Steady 2" and tab.texts(css(".bubble")) == bubbles
+  expect phrasebook(tab) == book and tab.stored(:local, "diary") == save
+
+  tab.click("Delete the last phrase")
+  expect preview_lines(tab) == [] and tab.screen() == screen
+  expect tab.texts(css(".standing"))
+    == ["4 points short", "2 points short", "2 points short", "ready"]
+  expect phrasebook(tab) == book and tab.stored(:local, "diary") == save
+}
+
+test "a yes and a no look alike, until one is sent" {
+  (clause, taken_as, warmth) = each(("on track", "yes", "−1"), ("at capacity", "no", "0"))
+  tab = begin("Mom")
+  open_chat(tab, "Mom")
+  compose(tab, "Hey you,|I remain|{clause}|sorry again.")
+  expect preview_lines(tab) == [
+    "Mom will take this as a {taken_as}.",
+    "Opener −1, ending 0.",
+    "Warmth from 0 to −1 or 0, Wary or Steady.",
+  ]
+  tab.click("Send")
+  expect warmths(tab)[1] == warmth
+}
+
+test "a dodge has one result" {
+  tab = begin("Mom")
+  open_chat(tab, "Mom")
+  compose(tab, "Sorry,|I'm probably|just tired|please don't hate me.")
+  expect preview_lines(tab)
+    == ["Mom will take this as a dodge.", "Opener 0, ending 0.", "Warmth from 0 to −1, Wary."]
+}
+
+test "a reproach is answered by owning up, or by a denial" {
+  tab = drift(:mom, 4 * 4)
+  compose(tab, "Don't be mad, but|I blame|myself|sorry again.")
+  expect preview_lines(tab)[0] == "Gordon will take this as owning up."
+  clear_draft(tab)
+  compose(tab, "Don't be mad, but|I blame|the process|sorry again.")
+  expect preview_lines(tab)[0] == "Gordon will take this as a denial."
+}
+
+test "the preview arrives in a status that's already there, and leaves the focus to Send" {
+  tab = begin("Mom")
+  status = css(".composer [role=status]")
+  expect tab.count(status) == 1
+  for _ in 0..4 { tab.press("1") }
+  expect tab.has_text(status, "Gordon will take this as a yes.") and tab.is_focused("Send")
+}
+
+test "the preview goes when the draft does" {
+  tab = begin("Mom")
+  for _ in 0..4 { tab.press("1") }
+  expect preview_lines(tab).size == 3
+  open_chat(tab, "Jules")
+  expect preview_lines(tab) == []
+}
+
+// Taps the last phrase, and then scrolls Send from one edge of the window to the other.
+fn expect_beside_send(tab: BrowserTab, height: Int) {
+  scroll_send_to(tab, height - 130)
+  before = tab.bounding_box("Send")
+  tab.press("1")
+  expect tab.bounding_box("Send") == before
+  expect not tab.overflows_horizontally(css("html"))
+
+  for top in [0, height - 130, height - 80, height - 40] {
+    scroll_send_to(tab, top)
+    (send, card, screen) = (
+      tab.bounding_box("Send"),
+      tab.bounding_box(css(".preview")),
+      tab.bounding_box(css(".screen")),
+    )
+    expect card.y >= 0.0 and card.y + card.height <= min(F64(height), screen.y + screen.height)
+    expect not card.overlaps(send) and not tab.overflows_horizontally(css(".preview"))
+  }
+}
+
+// The page may end before Send gets there.
+fn scroll_send_to(tab: BrowserTab, top: Int) {
+  tab.scroll_by(css(".entry"), 0, tab.bounding_box("Send").y - F64(top))
+}
+
+test "in any window, the preview is in view whenever Send is, and doesn't move it" {
+  set_time_limit(2m)
+  (width, height) = each((320, 480), (360, 680), (844, 390), (800, 700), (1280, 800))
+  tab = begin("Mom")
+  tab.resize(width, height)
+  for _ in 0..3 { tab.press("1") }
+  expect_beside_send(tab, height)
+}
+
+test "the help explains the preview" {
+  tab = begin("Mom")
+  tab.click("How to play")
+  expect tab.has_text(css(".help"), "a yes or a no shows two results")
+}
