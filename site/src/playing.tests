@@ -81,6 +81,13 @@ pub fn drift(important: Contact, moves: Int) -> BrowserTab {
 
 pub fn preview_lines(tab: BrowserTab) -> List<Text> { tab.texts(css(".preview p")) }
 
+// Each of the note's lines as it stands, and then where the draft would take it.
+pub fn note_lines(tab: BrowserTab) -> List<Text> {
+  List.filled_by(4, at => {
+    tab.texts(css(".note li:nth-child({at + 1}) .progress > span")).join(" > ")
+  })
+}
+
 pub fn clear_draft(tab: BrowserTab) {
   for _ in 0..4 { tab.press("backspace") }
 }

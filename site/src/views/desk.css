@@ -35,7 +35,7 @@ main {
 }
 
 @media (max-width: 760px) {
-  .desk { --phone-height: clamp(460px, 100svh - 166px, 760px); max-width: 480px; padding: 0 8px 20px; }
+  .desk { --phone-height: clamp(460px, 100svh - 176px, 760px); max-width: 480px; padding: 0 8px 20px; }
   header { min-height: 46px; padding-left: 6px; }
   h1 { font-size: 1.1rem; }
   main { grid-template: "note" "phone" "workings" "people" / minmax(0, 1fr); gap: 10px; }

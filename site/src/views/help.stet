@@ -14,6 +14,9 @@ pub view Help() {
     <p>
       "Once a message is whole, the phone says how it will be taken, and what its opener and its ending will do to that person's warmth. What they hope to hear is for you to work out, so a yes or a no shows two results."
     </p>
+    <p>
+      "The note shows where each line would stand, with a rising arrow for a gain and a falling one for a loss. For Sunday's big question, the phone tells you instead whether your answer says it."
+    </p>
     <h3>"Everything you send becomes a habit"</h3>
     <p class="row">
       for habit in Habit.all { <HabitTag habit={habit}/> }

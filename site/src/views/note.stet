@@ -2,10 +2,12 @@
 import icons { Icon }
 import ../game
 import ../rules/outlook
+import ../rules/preview { Shift }
 import ../rules/sunday { Standing }
 import ../rules/week { Week }
 import ../story/scene { Contact }
 import ./habit { HabitDot }
+import ./wording { briefly_short, points_short }
 
 table tip(contact: Contact) -> Str {
   :boss       => "“I'm not” is always on offer when someone asks how you are, and it's Firm too."
@@ -53,15 +55,28 @@ pub view StickyNote(week: Week) {
 }
 
 view NoteLine(standing: Standing) {
+  live shift = game.draft_preview?.shifts.first_where(it => it.phrase == standing.phrase)
+
   <li class="habit-{standing.phrase.habit.name}" class.ready={standing.is_suggested()}>
     <HabitDot habit={standing.phrase.habit}/>
     <span class="words">{standing.phrase.words}</span>
-    <span class="standing">
-      if standing.is_suggested() {
-        <Icon name={icons.check}/>"ready"
-      } else {
-        "{standing.shortfall.with_noun("point", "points")} short"
-      }
+    <span class="progress">
+      <span class="standing">
+        if standing.is_suggested() { <Icon name={icons.check}/> }
+        {points_short(standing.shortfall)}
+      </span>
+      if @shift is some(shift) { <WouldStand shift={shift}/> }
     </span>
   </li>
+}
+
+view WouldStand(shift: Shift) {
+  is_gain = shift.is_gain()
+
+  <span class="shift" class.gain={is_gain} class.loss={not is_gain}>
+    <span role="img" aria-label={if is_gain { "would improve to" } else { "would slip to" }}>
+      <Icon name={if is_gain { icons.trending_up } else { icons.trending_down }}/>
+    </span>
+    {briefly_short(shift.afterward)}
+  </span>
 }

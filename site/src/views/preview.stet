@@ -1,7 +1,14 @@
 // What the draft would do, in the place of the suggestions once there are no more to tap.
 import ../game
 import ../rules/preview { Preview }
-import ./wording { meaning, number, signed }
+import ../rules/sunday { Verdict }
+import ./wording { meaning, number, points_short, signed }
+
+table ruling(verdict: Verdict) -> Str {
+  :word_for_word  => "This says it word for word."
+  :in_other_words => "This says it, more or less."
+  :unsaid         => "This doesn't say it."
+}
 
 // The status is always there, since a screen reader may miss one that arrives with its words.
 pub view DraftPreview() {
@@ -22,5 +29,15 @@ view Card(shown: Preview) {
     </p>
     <p>"Opener {signed(warmth.tone.opener)}, ending {signed(warmth.tone.ending)}."</p>
     <p>"Warmth from {number(warmth.now)} to {afterward}, " <b>{moods}</b> "."</p>
+    if shown.verdict is some(verdict) {
+      <p class="verdict" class.unsaid={verdict == :unsaid}>{ruling(verdict)}</p>
+    }
+
+    // The note draws these, but doesn't announce them.
+    for shift in shown.shifts key shift.phrase {
+      <div class="sr-only">
+        "“{shift.phrase.words}” would go from {points_short(shift.now)} to {points_short(shift.afterward)}."
+      </div>
+    }
   </div>
 }

@@ -1,5 +1,9 @@
 import test_tabs { BrowserTab, css, wait }
-import ../playing { begin, clear_draft, compose, drift, open_chat, preview_lines, reasons, warmths }
+import ../playing {
+  begin, clear_draft, compose, drift, note_lines, open_chat, preview_lines, reasons,
+  resume_at_last_question, warmths,
+}
+import ../rules/players { play }
 
 with test_tabs
 
@@ -45,8 +49,7 @@ test "a preview changes nothing, and goes with the last phrase" {
 
   tab.click("Delete the last phrase")
   expect preview_lines(tab) == [] and tab.screen() == screen
-  expect tab.texts(css(".standing"))
-    == ["4 points short", "2 points short", "2 points short", "ready"]
+  expect note_lines(tab) == ["4 points short", "2 points short", "2 points short", "ready"]
   expect phrasebook(tab) == book and tab.stored(:local, "diary") == save
 }
 
@@ -81,6 +84,63 @@ test "a reproach is answered by owning up, or by a denial" {
   expect preview_lines(tab)[0] == "Gordon will take this as a denial."
 }
 
+test "each line of the note that would change says where it would stand" {
+  tab = begin("Mom")
+  summary = tab.texts(css(".summary"))
+  compose(tab, "With respect,|I should|sleep instead|and I miss you.")
+  expect note_lines(tab)
+    == ["4 points short > 3 short", "2 points short > 3 short", "2 points short > ready", "ready"]
+  expect tab.texts(css(".gain")) == ["3 short", "ready"] and tab.texts(css(".loss")) == ["3 short"]
+  expect tab.name_of(css(".loss [role=img]")) == "would slip to"
+  expect tab.name_of(css("li:first-child .gain [role=img]")) == "would improve to"
+  expect tab.texts(css(".summary")) == summary
+  expect tab.texts(css(".composer [role=status] .sr-only")) == [
+    "“Honestly,” would go from 4 points short to 3 points short.",
+    "“I'm not” would go from 2 points short to 3 points short.",
+    "“okay” would go from 2 points short to ready.",
+  ]
+
+  tab.click("Send")
+  expect note_lines(tab) == ["3 points short", "3 points short", "ready", "ready"]
+}
+
+test "a draft may move no line of the note, or cost it seven points" {
+  tab = begin("Mom")
+  compose(tab, "Sorry,|I should|have offered|sorry again.")
+  expect preview_lines(tab).size == 3 and tab.count(css(".shift")) == 0
+  clear_draft(tab)
+
+  // Professional goes from 2 to 5, and is then third on three of the bars. That costs 1, 3 and 3.
+  compose(tab, "Sorry,|I'll|do it|kind regards.")
+  expect note_lines(tab)
+    == ["4 points short > 5 short", "2 points short > 5 short", "2 points short", "ready > 3 short"]
+  expect tab.count(css(".loss")) == 3
+}
+
+test "the answer to the big question gets the ending's verdict, and moves no line of the note" {
+  (draft, verdict, headline) = each(
+    ("Honestly,|I'm not|okay|and I miss you.", "This says it word for word.", "You said it."),
+    (
+      "Between us,|I'm not|okay|and I miss you.",
+      "This says it, more or less.",
+      "You said it, more or less.",
+    ),
+    (
+      "Honestly,|I'm probably|okay|and I mean it.",
+      "This doesn't say it.",
+      "That's not what you meant.",
+    ),
+  )
+  tab = resume_at_last_question(play(:mom, :tactful, 0))
+  compose(tab, draft)
+  expect preview_lines(tab)[3..] == [verdict]
+  expect note_lines(tab) == ["ready", "ready", "ready", "ready"]
+  tab.click("Send")
+  wait(5s)
+  tab.click("Put the phone down")
+  expect tab.texts(css("h1")) == [headline]
+}
+
 test "the preview arrives in a status that's already there, and leaves the focus to Send" {
   tab = begin("Mom")
   status = css(".composer [role=status]")
@@ -100,10 +160,11 @@ test "the preview goes when the draft does" {
 // Taps the last phrase, and then scrolls Send from one edge of the window to the other.
 fn expect_beside_send(tab: BrowserTab, height: Int) {
   scroll_send_to(tab, height - 130)
-  before = tab.bounding_box("Send")
+  before = (tab.bounding_box("Send"), tab.bounding_box(css(".note")))
   tab.press("1")
-  expect tab.bounding_box("Send") == before
+  expect (tab.bounding_box("Send"), tab.bounding_box(css(".note"))) == before
   expect not tab.overflows_horizontally(css("html"))
+  expect not tab.overflows_horizontally(css(".note ol"))
 
   for top in [0, height - 130, height - 80, height - 40] {
     scroll_send_to(tab, top)
@@ -127,12 +188,14 @@ test "in any window, the preview is in view whenever Send is, and doesn't move i
   (width, height) = each((320, 480), (360, 680), (844, 390), (800, 700), (1280, 800))
   tab = begin("Mom")
   tab.resize(width, height)
-  for _ in 0..3 { tab.press("1") }
+  compose(tab, "With respect,|I'll|do it")
   expect_beside_send(tab, height)
+  expect tab.count(css(".shift")) > 0
 }
 
 test "the help explains the preview" {
   tab = begin("Mom")
   tab.click("How to play")
   expect tab.has_text(css(".help"), "a yes or a no shows two results")
+  expect tab.has_text(css(".help"), "The note shows where each line would stand")
 }

@@ -1,4 +1,4 @@
-// How a meaning and a warmth are written, wherever they're shown.
+// How a meaning, a warmth and a line of the note are written, wherever they're shown.
 import ../rules/grammar { Gist, Question }
 
 pub table meaning(question: Question, gist: Gist) -> Str {
@@ -19,3 +19,12 @@ pub fn signed(change: Int) -> Text {
 }
 
 expect [-2, 0, 1].map(signed) == ["−2", "0", "+1"]
+
+pub fn points_short(shortfall: Int) -> Text {
+  if shortfall == 0 { "ready" } else { "{shortfall.with_noun("point", "points")} short" }
+}
+
+// This is for where there's little room.
+pub fn briefly_short(shortfall: Int) -> Text {
+  if shortfall == 0 { "ready" } else { "{shortfall} short" }
+}
