@@ -2,6 +2,7 @@
 import storage
 import ./rules/diary { Change, Diary }
 import ./rules/grammar { Question }
+import ./rules/outlook
 import ./rules/phrases { Phrase }
 import ./rules/preview { Preview }
 import ./rules/ranking
@@ -34,6 +35,7 @@ pub live is_unreadable = @saved.is_unreadable or (@is_cut_short and @current is 
 pub live current: Week? = @saved.value.week()
 pub live told = @saved.value.told
 pub live said: List<Phrase> = @current?.said() else []
+pub live is_lost = @current is some(week) and outlook.is_out_of_reach(week)
 pub live next_waiting: Contact? = Contact.all.first_where(contact => is_waiting(contact))
 pub live open_chat: Contact = @chosen_chat else @next_waiting else @current?.important else :boss
 pub live is_typing = @typing?.contact == @open_chat
@@ -52,7 +54,7 @@ pub live is_big_moment = @question?.is_the_big_one() else false
 pub live can_send = @draft.size == sentence_size
 
 pub live draft_preview: Preview? = if @can_send and @current is some(week) {
-  preview.of(week, @open_chat, @draft)
+  preview.of(week, @open_chat, @draft, @is_lost)
 } else {
   none
 }

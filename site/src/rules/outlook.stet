@@ -68,6 +68,13 @@ pub fn is_out_of_reach(week: Week) -> Bool {
   }
 }
 
+// Whether the message that's just been sent has left no way. The note stops judging once the big
+// question has come, but by then the two phrases are either on offer or not.
+pub fn has_no_way_left(week: Week) -> Bool {
+  if messages_left(week) != 0 { return is_out_of_reach(week) }
+  not is_on_offer(week.important, week.said())
+}
+
 spec fn leads_to(week: Week, later: Week) -> Bool {
   later.important == week.important and later.sent.starts_with(week.sent)
 }

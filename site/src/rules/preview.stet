@@ -2,6 +2,7 @@
 import ../story/mood { Prospect }
 import ../story/scene { Contact }
 import ./grammar { Gist, Question }
+import ./outlook
 import ./phrases { Phrase }
 import ./sunday { Note, Verdict }
 import ./week { Week }
@@ -19,6 +20,7 @@ pub data Preview {
   warmth: Prospect,
   shifts: List<Shift>,
   verdict: Verdict?,
+  has_warning: Bool,
 }
 
 fn shifts_between(note: Note, said: [Phrase], later: [Phrase]) -> List<Shift> {
@@ -32,7 +34,9 @@ fn shifts_between(note: Note, said: [Phrase], later: [Phrase]) -> List<Shift> {
   lines.filter(line => line.afterward != line.now)
 }
 
-pub fn of(week: Week, to: Contact, draft: [Phrase]) -> Preview? {
+// `is_lost` is whether the note already says that there's no way left, which takes too long to work
+// out again.
+pub fn of(week: Week, to: Contact, draft: [Phrase], is_lost: Bool) -> Preview? {
   claim (result is not none) == week.accepts(to, draft)
   claim never panics
 
@@ -50,5 +54,6 @@ pub fn of(week: Week, to: Contact, draft: [Phrase]) -> Preview? {
     warmth: mood.prospect(thread, answer),
     shifts: if is_last { [] } else { shifts_between(note, week.said(), later.said()) },
     verdict: if is_last { note.judge(answer) } else { none },
+    has_warning: not is_lost and outlook.has_no_way_left(later),
   }
 }

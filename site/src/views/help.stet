@@ -33,7 +33,7 @@ pub view Help() {
       "Sunday ends with one big question, and the note has your answer. Its middle two phrases carry the meaning. You can practice a phrase without meaning it: “I won't let you down” teaches the phone “I won't”."
     </p>
     <p>
-      "The note says if there's no way left, but only from Saturday's second message on. A week can be lost before the note can tell, and “Go back” returns to any morning."
+      "The note says if there's no way left, but only from Saturday's second message on. From then, the phone also warns you before a message that would leave none. A week can be lost before the note can tell, and “Go back” returns to any morning."
     </p>
     <p>
       "There's a star for getting the meaning across, one for saying it word for word, and one for leaving nobody wary or cold."

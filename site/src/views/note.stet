@@ -1,7 +1,6 @@
 // The sticky note with Sunday's sentence, and how near each of its phrases is to the bar.
 import icons { Icon }
 import ../game
-import ../rules/outlook
 import ../rules/preview { Shift }
 import ../rules/sunday { Standing }
 import ../rules/week { Week }
@@ -40,14 +39,15 @@ fn summary(week: Week, missing: Int, is_lost: Bool) -> Text {
 pub view StickyNote(week: Week) {
   live forecast = sunday.note(week.important).forecast(game.said)
   live missing = @forecast.count(standing => not standing.is_suggested())
-  live is_lost = outlook.is_out_of_reach(week)
 
   <section class="note sticky">
     <h2>"On Sunday, tell {week.important.title}:"</h2>
     <ol>
       for standing in @forecast key standing.phrase { <NoteLine standing={standing}/> }
     </ol>
-    <p class="summary" class.lost={@is_lost} role="status">{summary(week, @missing, @is_lost)}</p>
+    <p class="summary" class.lost={game.is_lost} role="status">
+      {summary(week, @missing, game.is_lost)}
+    </p>
     if @missing > 0 {
       <details><summary>"Stuck?"</summary>{tip(week.important)}</details>
     }

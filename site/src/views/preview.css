@@ -17,4 +17,4 @@ p { margin: 0; }
 .meaning, b { color: #f4f0fa; font-weight: 650; }
 .meaning { font-size: 0.86rem; }
 .verdict { color: #7fe0b8; font-weight: 650; }
-.unsaid { color: #ff9d86; }
+.unsaid, .last-chance { color: #ff9d86; font-weight: 650; }

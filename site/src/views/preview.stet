@@ -29,6 +29,9 @@ view Card(shown: Preview) {
     </p>
     <p>"Opener {signed(warmth.tone.opener)}, ending {signed(warmth.tone.ending)}."</p>
     <p>"Warmth from {number(warmth.now)} to {afterward}, " <b>{moods}</b> "."</p>
+    if shown.has_warning {
+      <p class="last-chance">"After this, there'd be no way left to say it."</p>
+    }
     if shown.verdict is some(verdict) {
       <p class="verdict" class.unsaid={verdict == :unsaid}>{ruling(verdict)}</p>
     }

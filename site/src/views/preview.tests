@@ -141,6 +141,65 @@ test "the answer to the big question gets the ending's verdict, and moves no lin
   expect tab.texts(css("h1")) == [headline]
 }
 
+const warning = "After this, there'd be no way left to say it."
+
+// Taps the first suggestions, and returns what the preview has after its meaning and its tone.
+fn try_whatever(tab: BrowserTab) -> List<Text> {
+  for _ in 0..4 { tab.press("1") }
+  preview_lines(tab)[3..]
+}
+
+fn send_and_go_on(tab: BrowserTab) {
+  tab.click("Send")
+  wait(5s)
+  if tab.count(css(".next")) > 0 { tab.click(css(".next")) }
+}
+
+test "only the message that loses the week has the warning, and it can still be sent" {
+  tab = drift(:mom, 5 * 4)
+
+  // These are Saturday's three messages, and Sunday's first.
+  for (is_warned, is_lost) in [(false, false), (true, false), (false, true), (false, true)] {
+    expect try_whatever(tab) == if is_warned { [warning] } else { [] }
+    expect tab.has_text(css(".summary"), "no way left") == is_lost
+    send_and_go_on(tab)
+  }
+
+  expect try_whatever(tab) == ["This doesn't say it."]
+}
+
+test "the warnings lead the way through a narrow weekend" {
+  tab = drift(:sweetheart, 5 * 4)
+  compose(tab, "Sorry,|I'd hate to|promise anything|and I miss you.")
+  expect preview_lines(tab)[3..] == []
+  send_and_go_on(tab)
+  expect try_whatever(tab) == []
+  send_and_go_on(tab)
+
+  expect try_whatever(tab) == [warning]
+  clear_draft(tab)
+  compose(tab, "Sorry,|I don't deserve|this|and I mean it.")
+  expect preview_lines(tab)[3..] == []
+  send_and_go_on(tab)
+
+  expect try_whatever(tab) == [warning]
+  clear_draft(tab)
+  compose(tab, "Sorry,|I'm probably|okay|and I mean it.")
+  expect preview_lines(tab)[3..] == []
+  expect note_lines(tab)
+    == ["3 points short", "1 point short > ready", "2 points short > ready", "ready"]
+  send_and_go_on(tab)
+
+  expect try_whatever(tab) == ["This doesn't say it."]
+  expect note_lines(tab) == ["3 points short", "ready", "ready", "ready"]
+  clear_draft(tab)
+  compose(tab, "Sorry,|I love|you|and I mean it.")
+  expect preview_lines(tab)[2..]
+    == ["Warmth from −10 to −10 or −9, Cold.", "This says it, more or less."]
+  send_and_go_on(tab)
+  expect tab.texts(css("h1")) == ["You said it, more or less."]
+}
+
 test "the preview arrives in a status that's already there, and leaves the focus to Send" {
   tab = begin("Mom")
   status = css(".composer [role=status]")
@@ -193,9 +252,20 @@ test "in any window, the preview is in view whenever Send is, and doesn't move i
   expect tab.count(css(".shift")) > 0
 }
 
+test "the tallest preview, which has the warning, is also in view whenever Send is" {
+  set_time_limit(2m)
+  (width, height) = each((320, 480), (360, 680), (844, 390))
+  tab = drift(:mom, 5 * 4 + 1)
+  tab.resize(width, height)
+  for _ in 0..3 { tab.press("1") }
+  expect_beside_send(tab, height)
+  expect tab.is_visible(warning)
+}
+
 test "the help explains the preview" {
   tab = begin("Mom")
   tab.click("How to play")
   expect tab.has_text(css(".help"), "a yes or a no shows two results")
   expect tab.has_text(css(".help"), "The note shows where each line would stand")
+  expect tab.has_text(css(".help"), "warns you before a message that would leave none")
 }
