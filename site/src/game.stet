@@ -68,6 +68,9 @@ tested claim if @question is some(asked) {
 
 fn is_waiting(contact: Contact) -> Bool { @current?.is_waiting(contact) else false }
 
+// A finished week's mornings, from Monday to Sunday.
+pub fn mornings() -> List<Week> { Day.all[1..].filter_map(day => @saved.value.morning(day)) }
+
 // The lines of the open chat that have arrived.
 pub fn arrived_lines(week: Week) -> List<Line> {
   var lines = chat.lines(week.thread(@open_chat))

@@ -105,6 +105,17 @@ spec fn moves_in(week: Week?) -> Int {
   if week is some(it) { it.sent.size - 3 + Int(it.day) - Int(Day.monday) } else { 0 }
 }
 
+// The week as it stood before that day's first message.
+pub fn Diary.morning(self, day: Day) -> Week? {
+  // It's the very week that going back to that morning would give.
+  claim went_back(@week(), result, day)
+  claim never panics
+
+  var earlier = self
+  earlier.rewind(day)
+  earlier.week()
+}
+
 // `shown` is the week that the player was looking at. Returns false, and changes nothing, if
 // another tab has changed the week since, or if the week doesn't allow the change.
 pub fn Diary.apply(edit self, shown: Week?, change: Change) -> Bool {

@@ -10,6 +10,7 @@ import ../story/epilogue
 import ../story/mood
 import ../story/scene { Contact }
 import ./habit { Phrases }
+import ./mornings { Mornings }
 import ./portrait { Portrait }
 import ./quilt { Quilt, Strengths }
 
@@ -46,6 +47,7 @@ pub view Ending(week: Week, outcome: Outcome) {
       </section>
       <Impression/>
     </div>
+    <Mornings week={week}/>
   </main>
 }
 

@@ -38,6 +38,8 @@ pub view Help() {
     <p>
       "There's a star for getting the meaning across, one for saying it word for word, and one for leaving nobody wary or cold."
     </p>
+    <h3>"Look back from the ending"</h3>
+    <p>"The ending shows how the note and the three warmths stood on each morning."</p>
     <h3>"Keys"</h3>
     <shortcuts.Sheet commands={keys.commands}/>
     <p>"Once a sentence is whole, Enter sends it."</p>
