@@ -31,6 +31,9 @@ h2 { font-family: var(--font-heading); letter-spacing: 0; }
 .aside { margin: 0; color: var(--muted-foreground); font-size: 0.8rem; line-height: 1.45; }
 
 .panel { padding: 16px 18px; border: 1px solid var(--rule); border-radius: 16px; background: var(--paper); }
+.panel table { --border: var(--rule); }
+.panel tr { --row-background: var(--paper); }
+.panel th { background: var(--paper); }
 
 .sticky {
   position: relative;

@@ -156,13 +156,14 @@ test "a weekend's note says that there's no way left exactly when the model find
 
 // Each screen from which the save can be changed: how many moves lead to it, and what's then
 // clicked.
-table Screen  | moves: Int? | clicks: List<Text> {
-  welcome     | none        | []
-  whole_draft | 0           | List.filled(4, css(".suggestion:first-child"))
-  bedtime     | 3           | []
-  going_back  | 5           | ["Go back", "To Monday morning"]
-  giving_up   | 5           | ["Go back", "Choose another sentence"]
-  ending      | 26          | ["Put the phone down"]
+table Screen   | moves: Int? | clicks: List<Text> {
+  welcome      | none        | []
+  whole_draft  | 0           | List.filled(4, css(".suggestion:first-child"))
+  bedtime      | 3           | []
+  going_back   | 5           | ["Go back", "To Monday morning"]
+  giving_up    | 5           | ["Go back", "Choose another sentence"]
+  ending       | 26          | ["Put the phone down"]
+  looking_back | 26          | ["Put the phone down", "Go back to Friday morning"]
 }
 
 fn go_to(tab: BrowserTab, screen: Screen, week: Week) {

@@ -1,11 +1,11 @@
 // The screen on which a week is played.
-import widgets/dialog
 import widgets/toasts
 import ../rules/week { Week }
 import ./keys
 import ./note { StickyNote }
 import ./people { People }
 import ./phone { Phone }
+import ./questions { Questions }
 import ./quilt { Quilt, Strengths }
 import ./race { Race }
 import ./toolbar { Toolbar }
@@ -30,7 +30,7 @@ pub view Desk(week: Week) {
       </div>
       <div class="people-area"><People week={week}/></div>
     </main>
-    <dialog.ConfirmDialog/>
+    <Questions week={week}/>
     <toasts.ToastList/>
   </div>
 }

@@ -39,7 +39,9 @@ pub view Help() {
       "There's a star for getting the meaning across, one for saying it word for word, and one for leaving nobody wary or cold."
     </p>
     <h3>"Look back from the ending"</h3>
-    <p>"The ending shows how the note and the three warmths stood on each morning."</p>
+    <p>
+      "The ending shows how the note and the three warmths stood on each morning, so that you can see where a week went wrong. You can go back to any of those mornings, and play on from there."
+    </p>
     <h3>"Keys"</h3>
     <shortcuts.Sheet commands={keys.commands}/>
     <p>"Once a sentence is whole, Enter sends it."</p>

@@ -7,6 +7,7 @@ import ../rules/sunday
 import ../rules/week { Week }
 import ../story/mood
 import ../story/scene { Contact, Day }
+import ./questions { Questions }
 import ./wording { number, points_short }
 
 data Row { day: Day, shortfalls: List<Int>, warmths: List<Int> }
@@ -28,6 +29,7 @@ pub view Mornings(week: Week) {
     + Contact.all.map(
       contact => data_table.column(contact.name, contact.title, numeric: true, has_data: false)
     )
+    + [data_table.actions_column("Go back", width: 120)]
   live table = data_table.table(@rows, row => row.day.name, @columns)
 
   <section class="mornings panel">
@@ -41,12 +43,21 @@ pub view Mornings(week: Week) {
           <Shortfall points={row.shortfalls[at]}/>
         } else if Contact.from_name(field) is some(contact) {
           {number(row.warmths[Int(contact)])}
+        } else if field == "actions" {
+          <button
+            class="small"
+            aria-label="Go back to {row.day.title} morning"
+            on.click={questions.ask_to_rewind(row.day)}
+          >
+            <Icon name={icons.rotate_ccw}/>"Go back"
+          </button>
         } else {
           {row.day.title}
         }
       }
     </data_table.Table>
   </section>
+  <Questions week={week}/>
 }
 
 view Shortfall(points: Int) {

@@ -1,24 +1,15 @@
 import icons { Icon }
 import widgets/dialog
 import widgets/menus
-import ../game
 import ../rules/week { Week }
 import ../story/scene { Day }
 import ./help { Help }
 import ./phrasebook { Phrasebook }
+import ./questions
 
 pub view Toolbar(week: Week) {
   var shows_help = false
   var shows_phrasebook = false
-
-  // Another tab can change the week while a question is open, and a yes would then unsend messages
-  // that it wasn't asked about.
-  task withdraw_questions {
-    restart on week
-
-    ask_to_rewind.stop()
-    ask_to_give_up.stop()
-  }
 
   <div class="toolbar">
     <button class="ghost" aria-label="How to play" on.click={@shows_help = true}>
@@ -32,9 +23,13 @@ pub view Toolbar(week: Week) {
         <Icon name={icons.rotate_ccw}/><span class="wide-only">"Go back"</span>
       }
       for day in Day.all[1..=Int(week.day)] {
-        <menus.MenuItem on.click={ask_to_rewind(day)}>"To {day.title} morning"</menus.MenuItem>
+        <menus.MenuItem on.click={questions.ask_to_rewind(day)}>
+          "To {day.title} morning"
+        </menus.MenuItem>
       }
-      <menus.MenuItem on.click={ask_to_give_up()}>"Choose another sentence"</menus.MenuItem>
+      <menus.MenuItem on.click={questions.ask_to_give_up()}>
+        "Choose another sentence"
+      </menus.MenuItem>
     </menus.Menu>
   </div>
   if @shows_help {
@@ -55,29 +50,4 @@ view Drawer(title: Str, on.close, children: view()) {
     </div>
     children()
   </dialog.Sheet>
-}
-
-action ask_to_rewind(morning: Day) {
-  skip if running
-
-  detail = "Everything that you've sent since then is unsent, and the phone forgets it."
-  if await dialog.confirm(
-    "Go back to {morning.title} morning?",
-    detail: detail,
-    accept: "Unsend it all",
-  ) {
-    game.rewind(morning)
-  }
-}
-
-action ask_to_give_up() {
-  skip if running
-
-  if await dialog.confirm(
-    "Give up this week?",
-    detail: "Its messages will be lost.",
-    accept: "Give it up",
-  ) {
-    game.give_up()
-  }
 }
