@@ -1,11 +1,15 @@
-// Plays the page beside a plain model, which only knows the grammar and the script, and tries every
-// control against a save that the tab hasn't seen.
+// Plays the page beside a plain model, which only knows the grammar, the script and what each
+// contact likes, and tries every control against a save that the tab hasn't seen.
 import random
 import test_tabs { BrowserTab, css, open_tab, wait }
-import ./playing { bar, begin, count_tab_stops, open_chat, open_on, save_after }
+import ./playing {
+  bar, begin, count_tab_stops, open_chat, open_on, preview_lines, reasons, save_after, warmths,
+}
+import ./rules/grammar
 import ./rules/phrases { Habit }
 import ./rules/players { Style, play }
 import ./rules/sunday
+import ./story/mood
 import ./story/script
 
 data Sent { to: Contact, day: Int, phrases: List<Phrase> }
@@ -29,15 +33,74 @@ fn Model.waiting(self) -> List<Contact> {
   })
 }
 
-fn Model.bar(self, to: Contact, taps: [Phrase]) -> List<Phrase> {
+// The phrases that could come next, each with its points, best first.
+fn Model.ranking(self, asked: Question, taps: [Phrase]) -> List<(Int, Phrase)> {
   used = @sent.flat_map(it => it.phrases)
-  asked = script.scenes(to)[@sent.count(it => it.to == to)].question
   scored = sentence.continuations(asked, taps).map(phrase => {
     (used.sum(it => if it == phrase { 3 } else { Int(it.habit == phrase.habit) }), phrase)
   })
 
-  scored.sorted_by(((points, phrase)) => (-points, Int(phrase)))[..3].map(it => it.1)
+  scored.sorted_by(((points, phrase)) => (-points, Int(phrase)))
 }
+
+fn Model.asked(self, to: Contact) -> Question {
+  script.scenes(to)[@sent.count(it => it.to == to)].question
+}
+
+fn Model.bar(self, to: Contact, taps: [Phrase]) -> List<Phrase> {
+  @ranking(@asked(to), taps)[..3].map(it => it.1)
+}
+
+// Each line of the note is given a point at a time, until fewer than three phrases beat it.
+fn Model.shortfalls(self) -> List<Int> {
+  note = sunday.note(@important)
+  List.filled_by(4, at => {
+    all = @ranking(note.question, note.phrases[..at])
+    (own, phrase) = all.first_where(it => it.1 == note.phrases[at]) else panic("it isn't listed")
+    var extra = 0
+    while all.count(it => (-it.0, Int(it.1)) < (-own - extra, Int(phrase))) >= 3 { extra += 1 }
+    extra
+  })
+}
+
+fn standing(shortfall: Int) -> Text {
+  ["ready", "1 point short"].get(shortfall) else "{shortfall} points short"
+}
+
+fn figure(value: Int) -> Text { "{value}".replace("-", "−") }
+
+fn change(value: Int) -> Text {
+  if value > 0 { "+{value}" } else { figure(value) }
+}
+
+data Row { day: Int, meaning: Text, answer: Int, opener: Int, ending: Int, warmth: Int }
+
+fn Model.rows(self, contact: Contact) -> List<Row> {
+  var rows = List<Row>(), warmth = 0
+  for at, message in @sent.filter(it => it.to == contact) {
+    (scene, phrases) = (script.scenes(contact)[at], message.phrases)
+    gist = grammar.completions(scene.question, phrases[1]).gist_of(phrases[2]) else panic("no gist")
+    names = if scene.question == :reproach { ["owning up", "denial"] } else { ["yes", "no"] }
+    answer = if gist == :dodge { -1 } else { Int(gist == scene.hoped_for) }
+    opener = mood.liking(contact, phrases[0].habit)
+    ending = mood.liking(contact, phrases[3].habit)
+    warmth += answer + opener + ending
+    rows.push(Row {
+      day: message.day,
+      meaning: names.get(Int(gist)) else "dodge",
+      answer,
+      opener,
+      ending,
+      warmth,
+    })
+  }
+
+  rows
+}
+
+fn Model.warmth(self, contact: Contact) -> Int { @rows(contact).last()?.warmth else 0 }
+
+fn Model.warmths(self) -> List<Text> { Contact.all.map(contact => figure(@warmth(contact))) }
 
 // Tries every way to play on from these taps, as far as the big question.
 fn Model.could_say_it(self, taps: [Phrase]) -> Bool {
@@ -59,6 +122,76 @@ fn Model.is_lost(self) -> Bool {
   @sent.count(it => it.day == 6) >= 2 and not @sent.any(it => it.day == 7) and not @could_say_it([])
 }
 
+// What the preview should say of the message that turns this week into the later one.
+fn Model.preview(self, later: Model, message: Sent) -> List<Text> {
+  (to, taps) = (message.to, message.phrases)
+  row = later.rows(to).last() else panic("it wasn't sent")
+  base = @warmth(to) + row.opener + row.ending
+  results: List<Int> = if row.meaning == "dodge" { [base - 1] } else { [base, base + 1] }
+  expect results.has(row.warmth)
+  var moods =
+    results.map(it => ["Cold", "Wary", "Steady", "Warm"][[-4, 0, 5].count(from => it >= from)])
+  if moods.first() == moods.last() { moods.truncate(1) }
+
+  var lines: List<Text> = [
+    "{to.title} will take this as a {row.meaning}.".replace("a owning", "owning"),
+    "Opener {change(row.opener)}, ending {change(row.ending)}.",
+    "Warmth from {figure(@warmth(to))} to {results.map(figure).join(" or ")}, {moods.join(" or ")}.",
+  ]
+  place = (@day, later.sent.count(it => it.day == @day))
+  if place is (6, 2) | (6, 3) | (7, 1) and not @is_lost() and not later.could_say_it([]) {
+    lines.push("After this, there'd be no way left to say it.")
+  }
+
+  wanted = sunday.note(@important).phrases
+  if place == (7, 2) {
+    lines.push(
+      if taps == wanted {
+        "This says it word for word."
+      } else if taps[1..3] == wanted[1..3] {
+        "This says it, more or less."
+      } else {
+        "This doesn't say it."
+      }
+    )
+  }
+
+  lines
+}
+
+fn expect_preview(tab: BrowserTab, model: Model, later: Model, message: Sent) {
+  expect preview_lines(tab) == model.preview(later, message)
+  now = model.shortfalls()
+  afterward = if later.sent.size == 23 { now } else { later.shortfalls() }
+  expect tab.texts(css(".standing, .shift")) == [0, 1, 2, 3].flat_map(at => {
+    var texts: List<Text> = [standing(now[at])]
+    if afterward[at] != now[at] {
+      texts.push(if afterward[at] == 0 { "ready" } else { "{afterward[at]} short" })
+    }
+
+    texts
+  })
+
+  expect tab.count(css(".gain")) == [0, 1, 2, 3].count(at => afterward[at] < now[at])
+}
+
+// Reads every contact's rows, and then the ending's.
+fn expect_same_looking_back(tab: BrowserTab, model: Model) {
+  for contact in Contact.all {
+    expect reasons(tab, contact.title) == model.rows(contact).map(row => {
+      added = [row.answer, row.opener, row.ending].map(change).join(" ")
+      "{Day.all[row.day].title} {row.meaning} {added} {figure(row.warmth)}"
+    })
+  }
+
+  tab.click("Put the phone down")
+  expect tab.texts(css(".mornings tbody tr")) == [1, 2, 3, 4, 5, 6, 7].map(day => {
+    morning = Model { ..model, day, sent: model.sent.filter(it => it.day < day) }
+    cells = morning.shortfalls().map(standing) + morning.warmths()
+    "{Day.all[day].title} {cells.join(" ")} Go back"
+  })
+}
+
 fn expect_same(tab: BrowserTab, model: Model, contact: Contact) {
   used = model.sent.flat_map(it => it.phrases)
   expect tab.texts(css(".today")) == [Day.all[model.day].title]
@@ -66,6 +199,8 @@ fn expect_same(tab: BrowserTab, model: Model, contact: Contact) {
   expect tab.texts(css(".strengths b"))
     == Habit.all.map(habit => "{used.count(it => it.habit == habit)}")
   expect tab.has_text(css(".summary"), "no way left") == model.is_lost()
+  expect tab.texts(css(".standing")) == model.shortfalls().map(standing)
+  expect warmths(tab) == model.warmths()
 
   open_chat(tab, contact.title)
   expect tab.texts(css(".mine .phrase"))
@@ -82,9 +217,12 @@ fn answer(tab: BrowserTab, edit model: Model, to: Contact, positions: [Int]) {
     taps.push(offered[position])
   }
 
+  message = Sent { to, day: model.day, phrases: taps }
+  later = Model { ..model, sent: model.sent + [message] }
+  expect_preview(tab, model, later, message)
   tab.click("Send")
   wait(5s)
-  model.sent.push(Sent { to, day: model.day, phrases: taps })
+  model = later
 }
 
 test "a week played in two tabs, with reloads and going back, matches a plain model"
@@ -124,9 +262,10 @@ test "a week played in two tabs, with reloads and going back, matches a plain mo
   }
 
   expect detours.is_empty() and tabs[0].is_visible("Put the phone down")
+  expect_same_looking_back(tabs[0], model)
 }
 
-test "a weekend's note says that there's no way left exactly when the model finds none"
+test "a weekend's note and warning say that there's no way left exactly when the model finds none"
     with test_tabs {
   set_time_limit(2m)
   (important, style) = (each(Contact.all), each(Style.all))
