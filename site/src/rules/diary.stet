@@ -29,7 +29,7 @@ fn make(edit week: Week, move: Move) -> Bool {
 }
 
 // The week after one more move, or none if that move breaks a rule.
-fn after(week: Week, move: Move) -> Week? {
+pub fn after(week: Week, move: Move) -> Week? {
   claim if move is :send(to, draft) {
     (result is not none) == week.accepts(to, draft)
       and if result is some(next) {

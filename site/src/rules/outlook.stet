@@ -71,6 +71,12 @@ pub fn is_out_of_reach(week: Week) -> Bool {
 // Whether the message that's just been sent has left no way. The note stops judging once the big
 // question has come, but by then the two phrases are either on offer or not.
 pub fn has_no_way_left(week: Week) -> Bool {
+  claim result == match messages_left(week) {
+    1 | 2 => is_out_of_reach(week)
+    0 => not is_on_offer(week.important, week.said())
+    else => false
+  }
+
   if messages_left(week) != 0 { return is_out_of_reach(week) }
   not is_on_offer(week.important, week.said())
 }
@@ -117,6 +123,25 @@ pub proof fn sunday_is_too_late(week: Week, ended: Week) {
     if last[1] == note.phrases[1] {
       ranking.opener_is_free(week.said() + first, note.question, last[..1], note.phrases[..1])
       ranking.opener_is_free(week.said() + first, note.question, last[..2], note.phrases[..2])
+    }
+  }
+}
+
+// The same goes for someone who's warned about Sunday's first message, and sends it.
+pub proof fn the_question_is_too_late(week: Week, ended: Week) {
+  require messages_left(week) == 0 and has_no_way_left(week) and leads_to(week, ended)
+  claim if sunday.outcome(ended) is some(found) { found.verdict == :unsaid }
+
+  // The answer was made of suggestions, which don't depend on its opener.
+  if ended.is_over() {
+    spec last = ended.sent[22].sentence.phrases
+    spec note = sunday.note(week.important)
+    prove ended.sent[..22] == week.sent
+    sunday.said_is_heard(week.important, last)
+    prove ranking.is_suggested(week.said(), note.question, last)
+    if last[1] == note.phrases[1] {
+      ranking.opener_is_free(week.said(), note.question, last[..1], note.phrases[..1])
+      ranking.opener_is_free(week.said(), note.question, last[..2], note.phrases[..2])
     }
   }
 }

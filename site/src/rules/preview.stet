@@ -1,11 +1,12 @@
 // What a whole draft would do, if it were sent.
 import ../story/mood { Prospect }
 import ../story/scene { Contact }
+import ./diary
 import ./grammar { Gist, Question }
 import ./outlook
 import ./phrases { Phrase }
 import ./sunday { Note, Verdict }
-import ./week { Week }
+import ./week { Week, one_more_answer }
 
 // A line of the note that would change, with its points short before and after.
 pub data Shift { phrase: Phrase, now: Int, afterward: Int }
@@ -23,7 +24,27 @@ pub data Preview {
   has_warning: Bool,
 }
 
+// Whether these are all of the lines that change between the two histories, and no others.
+spec fn are_the_changes(shifts: [Shift], note: Note, said: [Phrase], later: [Phrase]) -> Bool {
+  (every at in 0..4 {
+    note.standing(said, at).shortfall == note.standing(later, at).shortfall
+      or any shift in shifts { describes(shift, note, said, later, at) }
+  })
+    and every shift in shifts {
+      shift.now != shift.afterward and any at in 0..4 { describes(shift, note, said, later, at) }
+    }
+}
+
+spec fn describes(shift: Shift, note: Note, said: [Phrase], later: [Phrase], at: Int) -> Bool {
+  0 <= at < 4
+    and shift.phrase == note.phrases[at]
+    and shift.now == note.standing(said, at).shortfall
+    and shift.afterward == note.standing(later, at).shortfall
+}
+
 fn shifts_between(note: Note, said: [Phrase], later: [Phrase]) -> List<Shift> {
+  claim are_the_changes(result, note, said, later)
+
   (now, afterward) = (note.forecast(said), note.forecast(later))
   lines = List.filled_by(now.size, at => Shift {
     phrase: now[at].phrase,
@@ -40,10 +61,40 @@ pub fn of(week: Week, to: Contact, draft: [Phrase], is_lost: Bool) -> Preview? {
   claim (result is not none) == week.accepts(to, draft)
   claim never panics
 
-  var later = week
-  if not later.send(to, draft) { return none }
-  answer = (try later.sent.last()).sentence
+  // `after` is the week that the save gives, once the draft has been sent.
+  claim if result is some(it) and diary.after(week, :send(to, draft)) is some(later) {
+    it.to == to
+      and it.question == week.thread(to).open_scene()?.question
+      and later.thread(to).answers.last() is some(answer)
+      and it.gist == answer.gist
+      and it.warmth == mood.prospect(week.thread(to), answer)
+  }
+
+  claim if result is some(it) and diary.after(week, :send(to, draft)) is some(later) {
+    it.warmth.afterward.has(mood.warmth(later.thread(to)))
+      and it.warmth.moods().has(mood.of(later.thread(to)))
+  }
+
+  claim if result is some(it) and diary.after(week, :send(to, draft)) is some(later) {
+    it.verdict == sunday.outcome(later)?.verdict
+      and if later.is_over() {
+        it.shifts.is_empty()
+      } else {
+        are_the_changes(it.shifts, sunday.note(week.important), week.said(), later.said())
+      }
+  }
+
+  claim if result is some(it) and diary.after(week, :send(to, draft)) is some(later) {
+    it.has_warning == (not is_lost and outlook.has_no_way_left(later))
+  }
+
+  later = try diary.after(week, :send(to, draft))
+  message = try later.sent.last()
+  answer = message.sentence
   thread = week.thread(to)
+  proof one_more_answer(week, later, message)
+  proof mood.prospect_comes_true(thread, later.thread(to), answer)
+
   question = (try thread.open_scene()).question
   note = sunday.note(week.important)
   is_last = question.is_the_big_one()

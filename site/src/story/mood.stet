@@ -170,7 +170,23 @@ pub fn prospect(thread: Thread, answer: Sentence) -> Prospect {
 
 // The moods that those warmths would give, each just once.
 pub fn Prospect.moods(self) -> List<Mood> {
+  claim every mood: Mood {
+    result.count(it => it == mood) == Int(any warmth in @afterward { for_warmth(warmth) == mood })
+  }
+
   Mood.all.filter(mood => @afterward.any(warmth => for_warmth(warmth) == mood))
+}
+
+// Whatever they hoped for, the answer leaves them at one of those warmths, in one of those moods.
+pub proof fn prospect_comes_true(before: Thread, after: Thread, answer: Sentence) {
+  require after.contact == before.contact and after.answers == before.answers + [answer]
+  claim prospect(before, answer).afterward.has(warmth(after))
+  claim prospect(before, answer).moods().has(of(after))
+
+  // The earlier answers are worth what they were.
+  spec answered = before.answers.size
+  prove range_list(0, answered).sum(at => points(after, at))
+    == range_list(0, answered).sum(at => points(before, at))
 }
 
 pub fn of(thread: Thread) -> Mood {
