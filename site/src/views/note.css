@@ -11,10 +11,10 @@ li { display: flex; align-items: center; gap: 8px; margin: 0; padding: 3px 0; bo
 .standing { color: #9c2a17; }
 .ready .standing { color: #17603f; }
 
-/* A gain is filled in and a loss is only outlined, and their arrows differ too. */
-.shift { padding: 0 0.4em; border-radius: 0.6em; }
-.gain { background: #17603f; color: #fff; }
-.loss { outline: 1px dashed; outline-offset: -1px; color: #9c2a17; }
+/* A gain is dark and round and a loss is pale and square, and their arrows differ too. */
+.shift { padding: 0 0.4em; }
+.gain { border-radius: 0.6em; background: #17603f; color: #fff; }
+.loss { background: #ffcdb8; color: #7d1f10; }
 
 .summary { margin: 10px 0 2px; font-size: 0.82rem; line-height: 1.4; }
 .lost { color: #9c2a17; font-weight: 700; }
