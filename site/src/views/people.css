@@ -13,8 +13,9 @@ small { color: var(--muted-foreground); font-size: 0.78rem; font-weight: 400; wh
 .feeling.strained { color: var(--bad); }
 .scale { margin-bottom: 4px; }
 
-/* Six columns have to fit a narrow panel. */
-.reasons { margin: 6px -10px 0; }
+/* Six columns have to fit a narrow panel. The table paints 10px past this box on each side, which
+   takes up the rest of the panel's padding. */
+.reasons { margin: 6px -8px 0; }
 .reasons :global(:is(th, td)) { height: auto; padding: 3px 2px; font-size: 0.72rem; }
 .reasons :global(th) { font-size: 0.64rem; }
 .reasons :global(td:last-child) { font-weight: 700; }

@@ -63,6 +63,19 @@ test "a whole week's rows have both of Sunday's messages, and fit a narrow panel
   expect not tab.overflows_horizontally(css("html"))
 }
 
+test "an open contact's rows stay inside the panel's borders" with test_tabs {
+  tab = drift(:sweetheart, 26)
+  tab.click(css(".people summary", showing: "Jules"))
+  for width in [320, 390, 761, 1121, 1280] {
+    tab.resize(width, 800)
+    panel = tab.bounding_box(css(".people"))
+
+    // The rows paint as far as the box that the table scrolls in, which is wider than they are.
+    rows = tab.bounding_box(css(".reasons > *"))
+    expect rows.x >= panel.x + 1.0 and rows.x + rows.width <= panel.x + panel.width - 1.0
+  }
+}
+
 test "the help says where to find the reasons for a mood" with test_tabs {
   tab = begin("Mom")
   tab.click("How to play")
