@@ -139,6 +139,29 @@ pub spec fn Week.accepts(self, to: Contact, draft: [Phrase]) -> Bool {
     and ranking.is_suggested(@said(), scene.question, draft)
 }
 
+// The earlier messages to this contact that could be tapped again, as an answer to their open
+// question. These are just phrases, since the same words may mean something else this time.
+pub fn Week.reusable(self, to: Contact) -> List<List<Phrase>> {
+  claim every draft in result {
+    any answer in @thread(to).answers { answer.phrases == draft }
+  }
+
+  claim every answer in @thread(to).answers {
+    if @accepts(to, answer.phrases) { result.has(answer.phrases) }
+  }
+
+  // Reusing a message is no way round the bar, and never gives a draft that can't be sent.
+  claim every draft in result { @accepts(to, draft) }
+  claim never panics
+
+  thread = @thread(to)
+  scene = thread.open_scene() else return []
+  said = @said()
+  thread.answers
+    .map(answer => answer.phrases)
+    .filter(draft => ranking.is_suggested(said, scene.question, draft))
+}
+
 // Returns false, and sends nothing, unless the draft is a whole answer made of suggestions.
 pub fn Week.send(edit self, to: Contact, draft: [Phrase]) -> Bool {
   claim result == old @accepts(to, draft)

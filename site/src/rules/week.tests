@@ -55,3 +55,35 @@ test "only the important contact writes on Sunday, and the week ends after their
 
   expect week.is_over() and not week.sleep()
 }
+
+const old_promise: List<Phrase> = [:sorry, :i_will, :drop_everything, :kind_regards]
+
+test "a contact's own earlier message can be reused, but only while they're waiting" {
+  var week = Week(:mom)
+  expect week.reusable(:boss) == [old_promise]
+  expect week.reusable(:sweetheart) == [[:hey_you, :i_cant, :wait, :sorry_again]]
+  expect week.send(:boss, old_promise)
+  expect week.reusable(:boss) == []
+}
+
+test "a message can't be reused while one of its phrases is crowded out" {
+  var week = Week(:mom)
+
+  // Two flirty endings now beat "kind regards.", until Professional has had some practice.
+  expect week.send(:sweetheart, [:hey_you, :i_cant, :wait, :gorgeous])
+  expect week.reusable(:boss) == []
+  expect week.send(:mom, [:sorry, :i_remain, :on_track, :sorry_again])
+  expect week.reusable(:boss) == [old_promise]
+}
+
+test "a message can't be reused for a question that it doesn't fit, or in another chat" {
+  var week = Week(:mom)
+  expect week.send(:boss, old_promise)
+  answer_on_autopilot(edit week, :mom)
+  answer_on_autopilot(edit week, :sweetheart)
+  expect week.sleep()
+
+  // On Tuesday, Gordon wants an opinion, and it's Mom who asks a favor.
+  expect week.reusable(:boss) == [] and week.reusable(:mom) == []
+  expect week.send(:mom, old_promise)
+}
