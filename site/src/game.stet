@@ -50,6 +50,9 @@ pub live question: Question? = if @is_typing {
 pub live bar: List<Phrase> =
   @question.map(asked => ranking.suggestions(@said, asked, @draft)) else []
 
+pub live reusable: List<List<Phrase>> =
+  if @is_typing { [] } else { @current?.reusable(@open_chat) else [] }
+
 pub live is_big_moment = @question?.is_the_big_one() else false
 pub live can_send = @draft.size == sentence_size
 
@@ -139,6 +142,16 @@ pub fn open(contact: Contact) {
 
 pub fn tap(position: Int) {
   if @bar.get(position) is some(phrase) { @draft.push(phrase) }
+}
+
+pub fn reuse(phrases: [Phrase]) {
+  claim save never called
+
+  if not @reusable.has(phrases) { return }
+  @draft = phrases
+
+  // Send only takes the focus by itself if the draft wasn't whole already.
+  Window.focus("send")
 }
 
 pub fn delete() { _ = @draft.pop() }

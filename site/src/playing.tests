@@ -88,6 +88,18 @@ pub fn note_lines(tab: BrowserTab) -> List<Text> {
   })
 }
 
+pub fn phrasebook(tab: BrowserTab) -> List<Text> {
+  tab.click("Phrasebook")
+  rows = tab.texts(css("dialog tbody tr"))
+  tab.click("Close")
+  rows
+}
+
+pub fn reuse(tab: BrowserTab, message: Str) { tab.click("Say it again: {message}") }
+
+// The messages in the open chat that can be reused.
+pub fn reusable(tab: BrowserTab) -> List<Text> { tab.texts(css(".bubble:has(button)")) }
+
 pub fn clear_draft(tab: BrowserTab) {
   for _ in 0..4 { tab.press("backspace") }
 }

@@ -30,6 +30,7 @@ pub view Composer(week: Week) {
         <Icon name={icons.delete}/>
       </button>
       <button
+        id="send"
         class="plain round send"
         aria-label="Send"
         disabled={not game.can_send}

@@ -33,6 +33,7 @@ h3 {
 .theirs, .typing { align-self: start; border-bottom-left-radius: 5px; background: var(--screen-raised); }
 
 .mine {
+  position: relative;
   align-self: end;
   margin: 5px 0;
   border-bottom-right-radius: 5px;
@@ -40,6 +41,25 @@ h3 {
   color: var(--ink);
   line-height: 1.55;
 }
+
+.reuse { position: absolute; inset: 0; width: 100%; border-radius: inherit; cursor: pointer; }
+
+/* The mark is in the room that a bubble leaves beside it, so it moves no words. */
+.reuse-mark {
+  position: absolute;
+  top: calc(50% - 15px);
+  right: calc(100% + 6px);
+  display: grid;
+  place-items: center;
+  width: 30px;
+  height: 30px;
+  border: 1px solid var(--screen-muted);
+  border-radius: 50%;
+  background: var(--screen-raised);
+  color: #f7f1e6;
+}
+
+.reuse:hover .reuse-mark { background: #f7f1e6; color: var(--ink); }
 
 .typing { display: flex; gap: 4px; padding: 14px; }
 .typing i { width: 7px; height: 7px; border-radius: 50%; background: var(--screen-muted); animation: blink 0.9s infinite; }

@@ -1,4 +1,6 @@
+import icons { Icon }
 import ../game
+import ../rules/sentence { Sentence }
 import ../rules/week { Week }
 import ./habit { Phrases }
 import ./snapshot { Snapshot }
@@ -19,7 +21,7 @@ pub view Conversation(week: Week) {
           :heading(day) => <h3>{day.title}</h3>
           :theirs(text) => <p class="bubble theirs">{text}</p>
           :photo(photo) => <Snapshot photo={photo}/>
-          :mine(answer) => <p class="bubble mine"><Phrases draft={answer.phrases}/></p>
+          :mine(answer) => <Mine answer={answer}/>
         }
       }
       if game.is_typing {
@@ -27,4 +29,21 @@ pub view Conversation(week: Week) {
       }
     </div>
   </div>
+}
+
+// The button lies over the words, and not round them. If they were drawn again whenever it came or
+// went, a screen reader would read them out as a new message.
+view Mine(answer: Sentence) {
+  <p class="bubble mine">
+    <Phrases draft={answer.phrases}/>
+    if game.reusable.has(answer.phrases) {
+      <button
+        class="plain reuse"
+        aria-label="Say it again: {answer.text()}"
+        on.click={game.reuse(answer.phrases)}
+      >
+        <span class="reuse-mark" title="Say it again"><Icon name={icons.repeat}/></span>
+      </button>
+    }
+  </p>
 }

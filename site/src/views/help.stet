@@ -17,6 +17,13 @@ pub view Help() {
     <p>
       "The note shows where each line would stand, with a rising arrow for a gain and a falling one for a loss. For Sunday's big question, the phone tells you instead whether your answer says it."
     </p>
+    <h3>"Say it again"</h3>
+    <p>
+      "Tap one of your earlier messages to put it in the draft, in place of whatever is there. Nothing is sent until you send it. From the keyboard, move to the message and press Enter or Space."
+    </p>
+    <p>
+      "The phone can still send only its suggestions. So this works for a message that fits the question, and has no phrase that's been crowded out. Those messages have a pair of arrows beside them."
+    </p>
     <h3>"Everything you send becomes a habit"</h3>
     <p class="row">
       for habit in Habit.all { <HabitTag habit={habit}/> }

@@ -1,6 +1,6 @@
 import test_tabs { BrowserTab, css, wait }
 import ../playing {
-  begin, clear_draft, compose, drift, note_lines, open_chat, preview_lines, reasons,
+  begin, clear_draft, compose, drift, note_lines, open_chat, phrasebook, preview_lines, reasons,
   resume_at_last_question, warmths,
 }
 import ../rules/players { play }
@@ -22,13 +22,6 @@ test "a whole draft says what it means, and what its tone will do" {
   tab.click("Send")
   expect preview_lines(tab) == []
   expect reasons(tab, "Gordon") == ["Last week yes +1 0 +1 2", "Monday no 0 +1 −1 2"]
-}
-
-fn phrasebook(tab: BrowserTab) -> List<Text> {
-  tab.click("Phrasebook")
-  rows = tab.texts(css("dialog tbody tr"))
-  tab.click("Close")
-  rows
 }
 
 test "a preview changes nothing, and goes with the last phrase" {
