@@ -88,6 +88,17 @@ test "Enter or Space on a message replaces a whole draft, and doesn't send" {
   expect note_lines(tab) == ["7 points short", "1 point short", "4 points short", "2 points short"]
 }
 
+test "an Enter that's held down on a message doesn't go on to send it" {
+  tab = begin("Mom")
+  tab.focus(css(".reuse"))
+  tab.key_down("enter")
+  for _ in 0..3 { tab.key_repeat("enter") }
+  tab.key_up("enter")
+  expect draft(tab) == to_gordon and tab.count(css(".mine")) == 1
+  tab.press("enter")
+  expect tab.count(css(".mine")) == 2
+}
+
 test "one reused message replaces another, and is dropped on leaving the chat" {
   mondays = "Sorry, I should have offered, sorry again."
   tab = drift(:mom, 5 * 4)
