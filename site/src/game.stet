@@ -50,8 +50,11 @@ pub live question: Question? = if @is_typing {
 pub live bar: List<Phrase> =
   @question.map(asked => ranking.suggestions(@said, asked, @draft)) else []
 
-pub live reusable: List<List<Phrase>> =
-  if @is_typing { [] } else { @current?.reusable(@open_chat) else [] }
+pub live reusable: List<List<Phrase>> = if @is_typing {
+  []
+} else {
+  @current?.reusable(@open_chat) else []
+}
 
 pub live is_big_moment = @question?.is_the_big_one() else false
 pub live can_send = @draft.size == sentence_size

@@ -3,7 +3,8 @@
 import random
 import test_tabs { BrowserTab, css, open_tab, wait }
 import ./playing {
-  bar, begin, count_tab_stops, open_chat, open_on, preview_lines, reasons, save_after, warmths,
+  bar, begin, count_tab_stops, open_chat, open_on, preview_lines, reasons, reusable, save_after,
+  warmths,
 }
 import ./rules/grammar
 import ./rules/phrases { Habit }
@@ -49,6 +50,13 @@ fn Model.asked(self, to: Contact) -> Question {
 
 fn Model.bar(self, to: Contact, taps: [Phrase]) -> List<Phrase> {
   @ranking(@asked(to), taps)[..3].map(it => it.1)
+}
+
+// The earlier messages of this chat whose every phrase would come up on the bar again.
+fn Model.reusable(self, to: Contact) -> List<List<Phrase>> {
+  if not @waiting().has(to) { return [] }
+  earlier = @sent.filter(it => it.to == to).map(it => it.phrases)
+  earlier.filter(taps => [0, 1, 2, 3].all(at => @bar(to, taps[..at]).has(taps[at])))
 }
 
 // Each line of the note is given a point at a time, until fewer than three phrases beat it.
@@ -205,6 +213,7 @@ fn expect_same(tab: BrowserTab, model: Model, contact: Contact) {
   open_chat(tab, contact.title)
   expect tab.texts(css(".mine .phrase"))
     == model.sent.filter(it => it.to == contact).flat_map(it => it.phrases.map(p => Text(p.words)))
+  expect reusable(tab) == model.reusable(contact).map(taps => sentence.written(taps))
 }
 
 fn answer(tab: BrowserTab, edit model: Model, to: Contact, positions: [Int]) {
@@ -217,6 +226,10 @@ fn answer(tab: BrowserTab, edit model: Model, to: Contact, positions: [Int]) {
     taps.push(offered[position])
   }
 
+  send_draft(tab, edit model, to, taps)
+}
+
+fn send_draft(tab: BrowserTab, edit model: Model, to: Contact, taps: [Phrase]) {
   message = Sent { to, day: model.day, phrases: taps }
   later = Model { ..model, sent: model.sent + [message] }
   expect_preview(tab, model, later, message)
@@ -291,6 +304,39 @@ test "a weekend's note and warning say that there's no way left exactly when the
 
     expect_same(tab, model, important)
   }
+}
+
+test "a week in which a message is reused whenever one can be matches the plain model"
+    with test_tabs {
+  set_time_limit(2m)
+  important = each(Contact.all)
+  var model = Model(important), rng = random.new(u64(Int(important))), reused = 0
+  tab = begin(important.title)
+  while model.sent.size < 23 {
+    to = model.waiting().first() else {
+      model.day += 1
+      tab.click("Sleep until {Day.all[model.day].title}")
+      continue
+    }
+
+    expect_same(tab, model, to)
+    choices = model.reusable(to)
+    if choices.is_empty() {
+      answer(tab, edit model, to, List.filled_by(4, _ => rng.below(3)))
+      continue
+    }
+
+    // Anything from an empty draft to a whole one is replaced.
+    for _ in 0..rng.below(5) { tab.press("2") }
+    chosen = rng.below(choices.size)
+    tab.click(css(":nth-child({chosen + 1} of :has(> .reuse)) > .reuse"))
+    send_draft(tab, edit model, to, choices[chosen])
+    reused += 1
+  }
+
+  expect reused >= 3
+  expect_same(tab, model, important)
+  expect_same_looking_back(tab, model)
 }
 
 // Each screen from which the save can be changed: how many moves lead to it, and what's then
