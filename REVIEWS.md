@@ -1,0 +1,65 @@
+# Reviews
+
+## 2027-01-08, at c4adeea
+
+"Drift" means taking the first suggestion at every tap, and answering Gordon, then Mom, then Jules.
+
+### What was tried
+
+The built page was played in Chromium by mouse, touch and keys, beside a model written for this review:
+26 weeks and 560 messages, 64 of them reused, with reloads and going back. The bar, the note, the
+warmths, the previews and their warnings, the replies, the reusable messages, the save, the stars and
+the mornings all matched.
+
+Also tried: double taps on a message and on the ways to go back, held keys, keys in menus and dialogs,
+two tabs, the browser's Back, a killed browser, full and blocked storage, damaged saves, a save of
+200,000 moves, dark mode, and windows from 280 to 1366 pixels wide. No screen reader was tried, and no
+other browser.
+
+### Bugs, worst first
+
+None is in the rules themselves.
+
+1. **A browser that's killed loses the last minute's messages, without a word.**
+   - Input: in a new profile, play for Mom and drift to Thursday morning, which is nine messages in
+     about 50 seconds. Wait five seconds, kill the browser with SIGKILL, as a crash or a force quit
+     would, and open the page again.
+   - Right: Thursday morning. README.md says that the week is saved in the browser, and it said that
+     "nothing but going back or giving up loses a message of an unfinished week".
+   - Seen, in both of two tries: Monday, with only the first message sent, and no notice. After an
+     ordinary quit, all nine were there.
+
+2. **A morning can open on an old part of the chat, with its question out of sight.**
+   - Input: at 1280 by 800, play for Mom, and drift until Friday's three are answered. Open Gordon's
+     chat, scroll up 300 pixels to reread Thursday, and press "Sleep until Saturday".
+   - Right: the chat shows Saturday's question, about peeling the labels, since that's what the bar
+     answers. A chat that's opened by its tab starts at its end.
+   - Seen: the chat still shows Thursday, where the only question is "Are you okay?", above the
+     suggestions for Saturday's favor. The new question has to be scrolled to.
+   - Going back does it too. On Saturday morning, tap Monday's message to Gordon, and then go back to
+     Friday morning. The chat shows Tuesday's slogan, while the bar answers Friday's reproach.
+
+3. **One kind of unreadable save closes the open week.** It takes an edited or damaged save.
+   - Input: play for Mom, and drift to Wednesday. From another tab, remove `important` from the
+     `diary` in local storage, or set it to null, and leave the moves.
+   - Right: the week stays, with the notice, and its next move replaces the save. README.md says that
+     such a save "counts as unreadable", and that this is what happens if the save becomes unreadable
+     while a week is open. It does happen if the save becomes `{oops`.
+   - Seen: the week goes, and the first screen shows with the notice, so it can't be played on. The
+     model in views/notices.tests expects this, so it and README.md disagree.
+
+### For the owner to decide
+
+- **Most earlier messages can't be reused,** though the ticket asks for any. On Saturday morning of a
+  drifted week, two of the six to Gordon can. README.md has this as its open question.
+- **On a small phone, the preview hides the end of the draft and most of Delete, and taps go through
+  it.** At 320 by 568, drift for Jules to Saturday's second message, and tap four first suggestions.
+  The ending is hidden, and a tap on the right of the preview's first line deletes it. At 280 wide, the
+  phone's edge also cuts through the last line of that preview's warning.
+- **The note stops saying that the week is lost just as the big question comes.** Drift for Mom. On
+  Sunday morning it says "There's no way left to say it", and one message later, "Get as close as you
+  can."
+- **One unknown phrase makes the whole save unreadable,** where a move that breaks a rule only cuts it
+  short. The "Said it" marks go with it, so renaming a phrase would cost them to whoever had sent it.
+- **If two tabs send at the same instant, one message is lost with no notice.** A script did that ten
+  times in ten. A person could hardly do it.
