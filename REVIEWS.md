@@ -63,3 +63,61 @@ None is in the rules themselves.
   short. The "Said it" marks go with it, so renaming a phrase would cost them to whoever had sent it.
 - **If two tabs send at the same instant, one message is lost with no notice.** A script did that ten
   times in ten. A person could hardly do it.
+
+## 2027-01-08, a second review, at c5c2879
+
+The code hasn't changed since the review above, so its findings stand, and weren't tried again.
+
+### What was tried
+
+All of this was on the built page in Chromium, and was right except as listed below.
+
+- The phrasebook: all 91 rows against a model, its pages, searches with curly apostrophes and
+  punctuation, and Enter and Backspace at each of its tab stops, with a whole draft behind it.
+- A word-for-word win for each contact, with its three chats, its ending and "Copy my week" read through.
+- Browser fonts of 16 to 32 pixels, a phone on its side, forced colors, a chat's accessibility tree,
+  shifted digits and the number pad, and a script that loads slowly.
+- Fast taps on the bar and on Delete. Double taps on "Play for", "Sleep", "Put the phone down" and "Live
+  another week", at eight sizes.
+- Clearing the site's data in midweek, freezing a tab with a question open, and going back from the
+  ending straight after the last message.
+- 5,600 random steps of keys, clicks and resizing, which made 50 moves. The bar always matched the model,
+  no move was lost without asking, and the console stayed empty.
+
+No screen reader was tried, and no other browser.
+
+### Bugs, worst first
+
+There's one, and it isn't in the rules.
+
+1. **With a large browser font, the phone's edge can hide the preview's warning while Send is in view.**
+   - Input: set the browser's font size to 24 pixels ("Very large"), in a window of 1366 by 650. Drift
+     for Jules through Saturday's message to Gordon. Draft to Mom "Per my last email, I apologize for
+     everything, sorry again.", and scroll the page down 100 pixels.
+   - Right: "After this, there'd be no way left to say it." can be read. README.md says that the
+     preview is "in view whenever Send is".
+   - Seen: the preview ends at "Cold or Wary.", with no sign of a warning, and Send can be pressed.
+     Before the scroll, only the top half of the warning's first line shows.
+   - The same steps hide it with a font of 20 pixels at 360 by 740. With 24 pixels at 390 by 664, and
+     the page scrolled down 300, Sunday's "This doesn't say it." is cut off too, in a week drifted for
+     Mom. With the usual 16 pixels, the warning fitted in all of these windows.
+
+### For the owner to decide
+
+- **Drifting leaves an everyday refusal as easy to find as it was on Monday,** though SPEC.md says that
+  "constant apologies make refusal hard to find". Play for Gordon. Of the 81 answers to his Monday favor,
+  9 are a no. Drift to Saturday, which takes Apologetic from 6 to 62, and it's still 9. Jules's
+  invitations have 27 on both Monday and Friday, and the note's "I won't" is 2 points short at each of
+  those times. Some refusals begin with an Apologetic stem, as "I should sleep instead" does. The test
+  of that rule shows only that "I won't" can be crowded out, from a made-up history.
+- **A week that's already lost is still told to practice, and the warning then blames the draft.**
+  README.md says that a week can be lost before the note can tell. Drift for Mom through Saturday's
+  message to Gordon. The note says "Practice these", but all 81 drafts to Mom and all 81 to Jules say
+  "After this, there'd be no way left to say it." A player may hunt for a safe one that isn't there.
+- **Nothing tells a screen reader who sent a line.** In the accessibility tree, the contact's lines and
+  the player's are the same unnamed paragraphs. Only a reusable message differs, by its button.
+- **The morning's lock screen hides the bar for about a second, and taps go through it.** Drift for Mom
+  through Monday, and tap "Sleep until Tuesday" twice, 0.7 seconds apart. The day begins with "Per my
+  last email," in the draft, which the player never saw offered. Delete takes it off.
+- **After a lost week, the note says "It's been said, one way or another."** Drift for Mom to the end.
+  The ending says "That's not what you meant.", and the note also still offers "Stuck?".
