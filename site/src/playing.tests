@@ -46,6 +46,10 @@ pub fn drift_through_day(tab: BrowserTab) {
   }
 }
 
+pub fn go_back(tab: BrowserTab, day: Str) {
+  for target in ["Go back", "To {day} morning", "Unsend it all"] { tab.click(target) }
+}
+
 // How many presses of Tab take the focus right round the screen. At one stop nothing has it.
 pub fn count_tab_stops(tab: BrowserTab) -> Int {
   var stops = 1

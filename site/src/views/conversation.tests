@@ -1,7 +1,7 @@
 import test_tabs { BrowserTab, css, open_blank_tab, open_tab, role, wait }
 import ../playing {
-  bar, begin, compose, drift, note_lines, open_chat, phrasebook, preview_lines, reusable, reuse,
-  say, say_whatever, warmths,
+  bar, begin, compose, drift, go_back, note_lines, open_chat, phrasebook, preview_lines, reusable,
+  reuse, say, say_whatever, warmths,
 }
 
 with test_tabs
@@ -219,4 +219,32 @@ test "the help says how to reuse a message, and which ones can be" {
   tab.click("How to play")
   expect tab.has_text(css(".help"), "Tap one of your earlier messages to put it in the draft")
   expect tab.has_text(css(".help"), "fits the question, and has no phrase that's been crowded out")
+}
+
+fn scroll_up(tab: BrowserTab) { tab.scroll_by(role(:log), 0, -300) }
+
+fn is_in_view(tab: BrowserTab, line: Str) -> Bool {
+  (chat, box) = (tab.bounding_box(role(:log)), tab.bounding_box(css(".bubble", showing: line)))
+  chat.y <= box.y and box.y + box.height <= chat.y + chat.height
+}
+
+test "Saturday opens at its question, though the chat was scrolled up on Friday night" {
+  tab = drift(:mom, 4 * 4 + 3)
+  open_chat(tab, "Gordon")
+  scroll_up(tab)
+  tab.click("Sleep until Saturday")
+  expect is_in_view(tab, "Could you pop in today and peel 9,000 labels off 9,000 jars?")
+}
+
+test "going back opens at that morning's question, even if it's the same morning" {
+  question = "Anything you'd like to say?"
+  tab = drift(:mom, 5 * 4)
+  reuse(tab, "Sorry, I should have offered, sorry again.")
+  go_back(tab, "Friday")
+  expect is_in_view(tab, question) and draft(tab) == "Tap a suggestion"
+
+  scroll_up(tab)
+  expect not is_in_view(tab, question)
+  go_back(tab, "Friday")
+  expect is_in_view(tab, question)
 }
