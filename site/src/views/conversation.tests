@@ -1,8 +1,11 @@
+import random
 import test_tabs { BrowserTab, css, open_blank_tab, open_tab, role, wait }
 import ../playing {
-  bar, begin, compose, drift, go_back, note_lines, open_chat, phrasebook, preview_lines, reusable,
-  reuse, say, say_whatever, warmths,
+  bar, begin, compose, drift, go_back, note_lines, open_chat, open_on, phrasebook, preview_lines,
+  reusable, reuse, save_after, say, say_whatever, warmths,
 }
+import ../rules/players { play }
+import ../story/scene { Contact, Day }
 
 with test_tabs
 
@@ -247,4 +250,82 @@ test "going back opens at that morning's question, even if it's the same morning
   expect not is_in_view(tab, question)
   go_back(tab, "Friday")
   expect is_in_view(tab, question)
+}
+
+// How many pixels of the chat are below its window.
+fn hidden_below(tab: BrowserTab) -> F64 {
+  (chat, lines) = (tab.bounding_box(role(:log)), tab.bounding_box(css(".lines")))
+  (lines.y + lines.height - chat.y - chat.height).round()
+}
+
+// The ways in which the week can change under an open chat, and how many of the day's messages have
+// been sent by then.
+table Turn             | sent_today: Int | shows_end: Bool {
+  sleep                | 3               | true
+  go_back_some_days    | 2               | true
+  go_back_to_today     | 1               | true
+  go_back_at_once      | 0               | true
+  other_sleeps         | 3               | true
+  other_goes_back      | 1               | true
+  other_restarts_today | 2               | true
+  other_is_in_tomorrow | 0               | true
+  missed_a_night       | 3               | true
+  other_answers_mom    | 0               | false
+}
+
+test "a new day or a morning shows the chat's end, however it comes, and another tab's message doesn't" {
+  set_time_limit(2m)
+  turn = each(Turn.all)
+  var rng = random.new(u64(Int(turn)))
+  (important, today) = (Contact.all[rng.below(3)], 4 + rng.below(2))
+  earlier = 3 + rng.below(today - 3)
+  week = play(important, :lazy, 0)
+  tab = open_on(save_after(week, 4 * (today - 1) + turn.sent_today))
+  open_chat(tab, "Gordon")
+  tab.scroll_by(role(:log), 0, -F64(50 + rng.below(400)))
+  was_hidden = hidden_below(tab)
+  expect was_hidden > 0.0
+
+  match turn {
+    :sleep => tab.click(css(".next"))
+    :go_back_some_days => go_back(tab, Day.all[earlier].title)
+    :go_back_to_today | :go_back_at_once => go_back(tab, Day.all[today].title)
+    :other_sleeps => tab.store(:local, "diary", save_after(week, 4 * today))
+    :other_goes_back => tab.store(:local, "diary", save_after(week, 4 * (earlier - 1)))
+    :other_restarts_today => tab.store(:local, "diary", save_after(week, 4 * (today - 1)))
+    :other_is_in_tomorrow => tab.store(:local, "diary", with_mom_answered(week, today + 1))
+    :other_answers_mom => tab.store(:local, "diary", with_mom_answered(week, today))
+    :missed_a_night => {
+      tab.store(:local, "diary", save_after(week, 4 * today), is_heard: false)
+      tab.click(css(".next"))
+    }
+  }
+
+  // Another chat would have started at its end anyway.
+  expect tab.name_of(role(:log)) == "Messages with Gordon"
+  expect hidden_below(tab) == if turn.shows_end { 0.0 } else { was_hidden }
+}
+
+// The save of a day on which only Mom has been answered.
+fn with_mom_answered(week: Week, day: Int) -> Text? {
+  tab = open_tab("/", browser: "elsewhere")
+  tab.store(:local, "diary", save_after(week, 4 * (day - 1)))
+  open_chat(tab, "Mom")
+  say_whatever(tab)
+  tab.stored(:local, "diary")
+}
+
+test "reusing a message and a reply's arrival leave what's being read where it is" {
+  tab = drift(:mom, 5 * 4)
+  tab.scroll_by(role(:log), 0, -5000)
+  heading = css("h3", text: "Last week")
+  place = tab.bounding_box(heading).y
+  reuse(tab, to_gordon)
+  expect is_in_view(tab, to_gordon)
+
+  tab.click("Send")
+  tab.scroll_by(role(:log), 0, -5000)
+  expect tab.is_visible("Gordon is typing…")
+  wait(5s)
+  expect (tab.bounding_box(heading).y - place).abs() < 1.0
 }
