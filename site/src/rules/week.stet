@@ -119,6 +119,8 @@ pub fn Week.is_waiting(self, contact: Contact) -> Bool {
   @thread(contact).open_scene() is not none
 }
 
+pub fn Week.is_morning(self) -> Bool { not @sent.any(message => message.day == @day) }
+
 pub fn Week.is_day_done(self) -> Bool { not Contact.all.any(contact => @is_waiting(contact)) }
 
 pub fn Week.is_over(self) -> Bool {
