@@ -55,7 +55,7 @@ class Tab {
   async run(code, ...values) {
     const expression = `(${code})(...${JSON.stringify(values)})`;
     const { result, exceptionDetails } = await this.send("Runtime.evaluate", { expression, awaitPromise: true, returnByValue: true });
-    if (exceptionDetails) throw new Error(result.description);
+    if (exceptionDetails) throw new Error(exceptionDetails.exception.description);
     return result.value;
   }
 
