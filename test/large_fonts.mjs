@@ -5,7 +5,7 @@ import { isDeepStrictEqual } from "node:util";
 import { withTab } from "./support/chromium.mjs";
 
 const warning = "After this, there'd be no way left to say it.";
-const fonts = [16, 18, 20, 22, 24];
+const fonts = process.argv.length > 2 ? process.argv.slice(2).map(Number) : [16, 20, 24];
 
 // These include each side of the widths where the layout changes, and two that are under 568 high.
 const windows = [

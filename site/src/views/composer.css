@@ -1,4 +1,13 @@
-.composer { display: grid; gap: 8px; padding: 8px 10px 10px; background: #100e15; outline: none; }
+/* However large the font, neither the bar nor the draft can stretch this past its room, and move Send. */
+.composer {
+  display: grid;
+  grid-template: minmax(0, 1fr) auto / minmax(0, 1fr);
+  gap: 8px;
+  min-height: 0;
+  padding: 8px 10px 10px;
+  background: #100e15;
+  outline: none;
+}
 
 /* The buttons stay where they are when the draft takes another line. */
 .entry { display: flex; align-items: end; gap: 6px; }
@@ -6,8 +15,11 @@
 .draft {
   flex: 1;
   min-height: 40px;
+  max-height: 100%;
   margin: 0;
   padding: 7px 14px;
+  overflow-y: auto;
+  scrollbar-width: thin;
   border: 1px solid #3b3648;
   border-radius: 20px;
   font-size: 0.94rem;

@@ -1,4 +1,12 @@
-.keyboard { flex: none; width: 100%; height: clamp(44px, 100dvh - 690px, 100px); background: #100e15; cursor: not-allowed; }
+.keyboard {
+  flex: none;
+  width: 100%;
+  height: clamp(44px, 100dvh - 690px, 100px);
+  border-radius: 0 0 var(--screen-radius) var(--screen-radius);
+  background: #100e15;
+  cursor: not-allowed;
+}
+
 .key rect { fill: #221e2b; }
 .key text { fill: #564f68; font-size: 13px; text-anchor: middle; }
 .key.lost { opacity: 0.35; }

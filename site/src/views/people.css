@@ -2,6 +2,10 @@ ul { display: grid; grid-template-columns: minmax(0, 1fr); gap: 12px; margin: 0 
 li { --portrait-size: 48px; margin: 0; }
 details { margin: 0; padding: 0; border: 0; }
 summary { position: relative; display: flex; align-items: center; gap: 12px; padding: 0; font-weight: 400; }
+
+/* With a large font this would widen the page, and a sideways scroll could then hide the preview. */
+summary > div { min-width: 0; }
+
 summary::after { position: absolute; top: 26px; right: 2px; margin: 0; }
 h3 { margin: 0 4.6em 0 0; font: 700 0.95rem var(--font-sans); }
 small { color: var(--muted-foreground); font-size: 0.78rem; font-weight: 400; white-space: nowrap; }

@@ -9,20 +9,31 @@
 
 .phone.glowing { box-shadow: 0 0 0 1px #000, 0 0 70px 8px #ffb347aa; transition: box-shadow 2s; }
 
+/* A tall preview hangs over the bottom edge. So only the sides clip, and each part that reaches a
+   corner is rounded by itself. */
 .screen {
+  --screen-radius: 34px;
   --screen-raised: #302b3c;
   --screen-muted: #a59fb5;
   position: relative;
   display: flex;
   flex-direction: column;
   height: 100%;
-  overflow: clip; /* With `hidden`, the preview would stick to this box and not to the window. */
-  border-radius: 34px;
+  overflow-x: clip; /* With `hidden`, the preview would stick to this box and not to the window. */
+  border-radius: var(--screen-radius);
   background: #1b1823;
   color: #f4f0fa;
 }
 
-.status-bar { display: flex; align-items: center; gap: 6px; padding: 10px 24px 2px; background: #100e15; }
+.status-bar {
+  display: flex;
+  align-items: center;
+  gap: 6px;
+  padding: 10px 24px 2px;
+  border-radius: var(--screen-radius) var(--screen-radius) 0 0;
+  background: #100e15;
+}
+
 .today { flex: 1; margin: 0; font: 650 0.85rem var(--font-sans); }
 
 .chats { display: flex; flex: none; gap: 0; margin: 0; background: #100e15; }
@@ -47,6 +58,7 @@
   inset: 0;
   display: grid;
   place-content: center;
+  border-radius: inherit;
   background: linear-gradient(#221c3d, #6b3d6e 60%, #e8845c);
   text-align: center;
   opacity: 0;
@@ -60,7 +72,7 @@
 
 @media (max-width: 760px) {
   .phone { padding: 5px; border-radius: 28px; }
-  .screen { border-radius: 23px; }
+  .screen { --screen-radius: 23px; }
   .status-bar { padding-top: 6px; }
   .chats :global([role="tab"]) { height: 44px; }
 }
