@@ -1,6 +1,7 @@
-import test_tabs { BrowserTab, css, open_tab }
+import test_tabs { BrowserTab, css, open_tab, wait }
 import ../playing {
-  begin, compose, drift, open_chat, resume_at_last_question, save_after, say, say_whatever,
+  begin, compose, drift, go_back, open_chat, preview_lines, resume_at_last_question, save_after,
+  say, say_whatever,
 }
 import ../rules/phrases { Phrase }
 import ../rules/players { play }
@@ -8,6 +9,8 @@ import ../rules/ranking { suggestions }
 
 const no_way_left =
   "There's no way left to say it this week. Go back to an earlier morning, or see it through."
+
+const unsaid = "It went unsaid. Go back to an earlier morning to try again."
 
 fn practice(phrases: Str) -> Text {
   "If you were asked now, {phrases} would be crowded out. Practice these, or their colors, in any chat."
@@ -149,4 +152,42 @@ test "the help warns that the note can't always tell" with test_tabs {
   tab = begin("Mom")
   tab.click("How to play")
   expect tab.has_text(css(".help"), "A week can be lost before the note can tell")
+}
+
+test "a lost week is still lost at the big question and afterward, on a phone too" with test_tabs {
+  tab = drift(:mom, 6 * 4 + 1)
+  tab.resize(390, 800)
+  expect tab.texts(css(".standing")) == [6, 6, 2, 4].map(points => "{points} points short")
+  expect tab.texts(css(".summary")) == [no_way_left] and not tab.is_visible("Stuck?")
+  expect tab.bounding_box(css(".summary")).width > 300.0
+
+  compose(tab, "Sorry,|I'm probably|just tired|please don't hate me.")
+  expect preview_lines(tab)[3..] == ["This doesn't say it."]
+  tab.click("Send")
+  wait(5s)
+  expect tab.texts(css(".summary")) == [unsaid] and not tab.is_visible("Stuck?")
+  expect tab.bounding_box(css(".summary")).width > 300.0
+
+  go_back(tab, "Saturday")
+  expect tab.texts(css(".summary")) == [practice("4 phrases")] and tab.is_visible("Stuck?")
+}
+
+test "a missing opener doesn't lose the week, though it's too late for the tip" with test_tabs {
+  tab = drift(:sweetheart, 5 * 4 + 1)
+  say(tab, "Don't be mad, but|I admit|being scared|sorry again.")
+  tab.click("Answer Jules")
+  say(tab, "Sorry,|I don't deserve|this|and I mean it.")
+  tab.click("Sleep until Sunday")
+  compose(tab, "Sorry,|I'm probably|okay|and I mean it.")
+  expect tab.is_visible("Stuck?")
+  tab.click("Send")
+  expect tab.is_visible("Jules is typing…") and not tab.is_visible("Stuck?")
+
+  wait(10s)
+  expect tab.texts(css(".standing")) == ["3 points short", "ready", "ready", "ready"]
+  expect tab.texts(css(".summary"))
+    == ["It's time, and you're missing 1 phrase. Get as close as you can."]
+  say(tab, "Sorry,|I love|you|and I mean it.")
+  expect tab.texts(css(".summary")) == ["It's been said, one way or another."]
+  expect not tab.is_visible("Stuck?")
 }
