@@ -35,7 +35,7 @@ pub live is_unreadable = @saved.is_unreadable or (@is_cut_short and @current is 
 pub live current: Week? = @saved.value.week()
 pub live told = @saved.value.told
 pub live said: List<Phrase> = @current?.said() else []
-pub live is_lost = @current is some(week) and outlook.is_out_of_reach(week)
+pub live is_lost = @current is some(week) and outlook.is_lost(week)
 pub live next_waiting: Contact? = Contact.all.first_where(contact => is_waiting(contact))
 pub live open_chat: Contact = @chosen_chat else @next_waiting else @current?.important else :boss
 pub live is_typing = @typing?.contact == @open_chat

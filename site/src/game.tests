@@ -125,9 +125,13 @@ fn Model.could_say_it(self, taps: [Phrase]) -> Bool {
   Model { ..self, sent: @sent + [Sent { to, day: @day, phrases: taps }] }.could_say_it([])
 }
 
-// That's judged from Saturday's second message until Sunday's first.
+// That's judged from Saturday's second message on, and in the end by what was said.
 fn Model.is_lost(self) -> Bool {
-  @sent.count(it => it.day == 6) >= 2 and not @sent.any(it => it.day == 7) and not @could_say_it([])
+  if @sent.get(22) is some(last) {
+    return last.phrases[1..3] != sunday.note(@important).phrases[1..3]
+  }
+
+  @sent.count(it => it.day == 6) >= 2 and not @could_say_it([])
 }
 
 // What the preview should say of the message that turns this week into the later one.
@@ -206,7 +210,14 @@ fn expect_same(tab: BrowserTab, model: Model, contact: Contact) {
   expect tab.count(css(".unanswered")) == model.waiting().size
   expect tab.texts(css(".strengths b"))
     == Habit.all.map(habit => "{used.count(it => it.habit == habit)}")
-  expect tab.has_text(css(".summary"), "no way left") == model.is_lost()
+
+  (is_given_up, is_over) = (model.is_lost(), model.sent.size == 23)
+  summary = tab.texts(css(".summary"))[0]
+  expect summary.contains("no way left") == (is_given_up and not is_over)
+  expect summary.contains("It went unsaid") == (is_given_up and is_over)
+  expect summary.contains("It's been said") == (is_over and not is_given_up)
+  expect tab.is_visible("Stuck?")
+    == (model.shortfalls().any(it => it > 0) and not model.sent.any(it => it.day == 7))
   expect tab.texts(css(".standing")) == model.shortfalls().map(standing)
   expect warmths(tab) == model.warmths()
 

@@ -81,6 +81,15 @@ pub fn has_no_way_left(week: Week) -> Bool {
   not is_on_offer(week.important, week.said())
 }
 
+// Whether the note gives the week up.
+pub fn is_lost(week: Week) -> Bool {
+  claim never panics
+  claim if not week.is_over() { result == has_no_way_left(week) }
+  claim if sunday.outcome(week) is some(found) { result == (found.verdict == :unsaid) }
+
+  is_out_of_reach(week)
+}
+
 spec fn leads_to(week: Week, later: Week) -> Bool {
   later.important == week.important and later.sent.starts_with(week.sent)
 }
@@ -144,6 +153,12 @@ pub proof fn the_question_is_too_late(week: Week, ended: Week) {
       ranking.opener_is_free(week.said(), note.question, last[..2], note.phrases[..2])
     }
   }
+}
+
+// Once the note has given a week up, no message or night's sleep makes it hopeful again.
+pub proof fn lost_stays_lost(week: Week, later: Week) {
+  require is_lost(week) and leads_to(week, later) and later.sent.size <= week.sent.size + 1
+  claim is_lost(later)
 }
 
 // Nor is anyone given false hope. If the two phrases are on offer, a whole answer can be made of
