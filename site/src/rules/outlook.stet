@@ -68,8 +68,8 @@ pub fn is_out_of_reach(week: Week) -> Bool {
   }
 }
 
-// Whether the message that's just been sent has left no way. The note stops judging once the big
-// question has come, but by then the two phrases are either on offer or not.
+// Whether the message that's just been sent has left no way. Once the big question has come,
+// the two phrases are either on offer or not.
 pub fn has_no_way_left(week: Week) -> Bool {
   claim result == match messages_left(week) {
     1 | 2 => is_out_of_reach(week)
@@ -87,8 +87,12 @@ pub fn is_lost(week: Week) -> Bool {
   claim if not week.is_over() { result == has_no_way_left(week) }
   claim if sunday.outcome(week) is some(found) { result == (found.verdict == :unsaid) }
 
-  is_out_of_reach(week)
+  if sunday.outcome(week) is some(found) { return not found.has_earned(:said_it) }
+  has_no_way_left(week)
 }
+
+// Whether there's a message left to send before the big question.
+pub fn has_time_to_practice(week: Week) -> Bool { messages_left(week) > 0 }
 
 spec fn leads_to(week: Week, later: Week) -> Bool {
   later.important == week.important and later.sent.starts_with(week.sent)
@@ -155,10 +159,32 @@ pub proof fn the_question_is_too_late(week: Week, ended: Week) {
   }
 }
 
+// Sunday's first message is among those that were tried.
+proof fn small_talk_is_too_late(week: Week, later: Week) {
+  require messages_left(week) == 1 and is_out_of_reach(week)
+  require messages_left(later) == 0 and leads_to(week, later)
+  claim not is_on_offer(later.important, later.said())
+
+  spec message = later.sent[21]
+  everyone_counts(week.sent)
+  prove count_to(week.sent, week.important) == 7
+  prove later.sent[..21] == week.sent and later.sent == week.sent + [message]
+  prove later.said() == week.said() + message.sentence.phrases
+}
+
 // Once the note has given a week up, no message or night's sleep makes it hopeful again.
 pub proof fn lost_stays_lost(week: Week, later: Week) {
   require is_lost(week) and leads_to(week, later) and later.sent.size <= week.sent.size + 1
   claim is_lost(later)
+
+  if later.sent.size > week.sent.size {
+    if messages_left(week) == 2 { saturday_is_too_late(week, later) }
+    if messages_left(week) == 1 { small_talk_is_too_late(week, later) }
+    if messages_left(week) == 0 { the_question_is_too_late(week, later) }
+  }
+
+  everyone_counts(week.sent)
+  everyone_counts(later.sent)
 }
 
 // Nor is anyone given false hope. If the two phrases are on offer, a whole answer can be made of

@@ -1,6 +1,7 @@
 // The sticky note with Sunday's sentence, and how near each of its phrases is to the bar.
 import icons { Icon }
 import ../game
+import ../rules/outlook
 import ../rules/preview { Shift }
 import ../rules/sunday { Standing }
 import ../rules/week { Week }
@@ -15,12 +16,19 @@ table tip(contact: Contact) -> Str {
 }
 
 fn summary(week: Week, missing: Int, is_lost: Bool) -> Text {
+  if week.is_over() {
+    return if is_lost {
+      "It went unsaid. Go back to an earlier morning to try again."
+    } else {
+      "It's been said, one way or another."
+    }
+  }
+
   if is_lost {
     return "There's no way left to say it this week. Go back to an earlier morning, or see it through."
   }
 
   phrases = missing.with_noun("phrase", "phrases")
-  if week.is_over() { return "It's been said, one way or another." }
   if week.thread(week.important).open_scene()?.question.is_the_big_one() else false {
     return if missing == 0 {
       "It's time. It's all there."
@@ -48,7 +56,7 @@ pub view StickyNote(week: Week) {
     <p class="summary" class.lost={game.is_lost} role="status">
       {summary(week, @missing, game.is_lost)}
     </p>
-    if @missing > 0 {
+    if @missing > 0 and outlook.has_time_to_practice(week) {
       <details><summary>"Stuck?"</summary>{tip(week.important)}</details>
     }
   </section>

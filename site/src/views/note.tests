@@ -42,18 +42,25 @@ test "the note and the phone say when the big question has come" with test_tabs 
   tab = resume_at_last_question(play(:mom, :tactful, 0))
   expect tab.texts(css(".summary")) == ["It's time. It's all there."]
   expect tab.texts(css(".draft")) == ["This is the one"]
-  say_whatever(tab)
-  expect tab.texts(css(".summary")) == ["It's been said, one way or another."]
+
+  // Having it all there isn't the same as saying it.
+  (answer, verdict) = each(
+    ("Honestly,|I'm not|okay|and I miss you.", "It's been said, one way or another."),
+    ("Honestly,|I'm probably|okay|and I mean it.", unsaid),
+  )
+  say(tab, answer)
+  expect tab.texts(css(".summary")) == [verdict]
 }
 
-test "the tip is offered until the whole note is ready" with test_tabs {
+test "the tip is offered until the whole note is ready, or Sunday's first message is sent"
+    with test_tabs {
   week = play(:mom, :tactful, 0)
   tab = open_tab("/")
   var seen = Set<Int>()
   for moves in 0..=26 {
     tab.store(:local, "diary", save_after(week, moves))
     ready = tab.count(css(".note .ready"))
-    expect tab.is_visible("Stuck?") == (ready < 4)
+    expect tab.is_visible("Stuck?") == (ready < 4 and moves <= 6 * 4)
     seen.add(ready)
   }
 
@@ -66,7 +73,7 @@ test "what the tips say is always on offer really is" (said: List<Phrase>) {
     .any(phrase => phrase.habit == :honest)
 }
 
-test "the note says when there's no way left, until the big question comes" with test_tabs {
+test "the note says when there's no way left, until the week is over" with test_tabs {
   tab = drift(:mom, 5 * 4)
   say_whatever(tab)
   expect tab.texts(css(".summary")) == [practice("4 phrases")]
@@ -83,8 +90,7 @@ test "the note says when there's no way left, until the big question comes" with
   expect tab.texts(css(".summary")) == [no_way_left]
 
   say_whatever(tab)
-  expect tab.texts(css(".summary"))
-    == ["It's time, and you're missing 4 phrases. Get as close as you can."]
+  expect tab.texts(css(".summary")) == [no_way_left]
   say_whatever(tab)
   expect tab.is_visible("Put the phone down")
 }
