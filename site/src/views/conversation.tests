@@ -329,3 +329,13 @@ test "reusing a message and a reply's arrival leave what's being read where it i
   wait(5s)
   expect (tab.bounding_box(heading).y - place).abs() < 1.0
 }
+
+test "a message or a photo gives its sender first, and a day's heading has none" {
+  tab = drift(:mom, 4)
+  spoken = tab.screen().words().list().join(" ")
+  expect spoken.contains("Gordon: Knew I could count on you.")
+  expect spoken.contains("Gordon: (A mug that says WE STICK AROUND, crookedly)")
+  expect spoken.contains("You: Sorry, I should have offered, sorry again.")
+  expect tab.texts(css(".lines h3")).map(day => day.lower_ascii())
+    == ["last week", "monday", "tuesday"]
+}
