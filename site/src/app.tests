@@ -40,13 +40,13 @@ test "a phrase that's deleted teaches the phone nothing" {
 test "flirting with Jules crowds out professional language, and Mom never hears of it" {
   tab = begin("Gordon")
   open_chat(tab, "Mom")
-  before = tab.texts(css(".bubble"))
+  before = tab.texts(css(".bubble .content"))
   expect bar(tab) == ["Sorry,", "Hey you,", "With respect,"]
   open_chat(tab, "Jules")
   say(tab, "Hey you,|I can't|wait|gorgeous.")
   open_chat(tab, "Mom")
   expect bar(tab) == ["Sorry,", "Hey you,", "Ooh, tiger,"]
-  expect tab.texts(css(".bubble")) == before
+  expect tab.texts(css(".bubble .content")) == before
 }
 
 test "Mom tells someone who has only apologized that they've apologized" {
@@ -55,7 +55,7 @@ test "Mom tells someone who has only apologized that they've apologized" {
   say_whatever(tab)
   tab.click("Answer Mom")
   say_whatever(tab)
-  expect tab.texts(css(".bubble")).reversed()[1..3] == [
+  expect tab.texts(css(".bubble .content")).reversed()[1..3] == [
     "That's 5 times you've apologized to me. What have you done?",
     "Sorry, I should have offered, sorry again.",
   ]
@@ -101,7 +101,7 @@ test "two tabs can't both answer the same question" {
   say(tab, "Sorry,|I'll|do it|kind regards.")
   expect other.is_disabled("Send")
   open_chat(other, "Gordon")
-  expect other.texts(css(".mine")) == tab.texts(css(".mine"))
+  expect other.texts(css(".mine .content")) == tab.texts(css(".mine .content"))
   expect tab.count(css(".mine")) == 2
 }
 

@@ -13,7 +13,7 @@ pub fn begin(name: Str) -> BrowserTab {
 
 pub fn bar(tab: BrowserTab) -> List<Text> { tab.texts(css(".suggestion")) }
 
-pub fn last_bubble(tab: BrowserTab) -> Text { tab.texts(css(".bubble")).last() else "" }
+pub fn last_bubble(tab: BrowserTab) -> Text { tab.texts(css(".bubble .content")).last() else "" }
 
 pub fn open_chat(tab: BrowserTab, name: Str) { tab.click(css("[role=tab]", text: name)) }
 
@@ -102,7 +102,7 @@ pub fn phrasebook(tab: BrowserTab) -> List<Text> {
 pub fn reuse(tab: BrowserTab, message: Str) { tab.click("Say it again: {message}") }
 
 // The messages in the open chat that can be reused.
-pub fn reusable(tab: BrowserTab) -> List<Text> { tab.texts(css(".bubble:has(button)")) }
+pub fn reusable(tab: BrowserTab) -> List<Text> { tab.texts(css(".bubble:has(button) .content")) }
 
 pub fn clear_draft(tab: BrowserTab) {
   for _ in 0..4 { tab.press("backspace") }

@@ -9,7 +9,9 @@
   outline-offset: -3px;
 }
 
-.lines { display: flex; flex-direction: column; gap: 5px; padding: 12px 14px; }
+/* This is positioned so that the unseen senders scroll with their lines. */
+.lines { position: relative; display: flex; flex-direction: column; gap: 5px; padding: 12px 14px; }
+.sender { user-select: none; }
 
 h3 {
   margin: 12px 0 4px;

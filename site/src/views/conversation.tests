@@ -17,7 +17,8 @@ fn draft(tab: BrowserTab) -> Text { tab.texts(css(".draft")).join("") }
 
 test "tapping an earlier message makes it the draft, and changes nothing else" {
   tab = begin("Mom")
-  (chat, book, save) = (tab.texts(css(".bubble")), phrasebook(tab), tab.stored(:local, "diary"))
+  (chat, book, save) =
+    (tab.texts(css(".bubble .content")), phrasebook(tab), tab.stored(:local, "diary"))
   reuse(tab, to_gordon)
   expect draft(tab) == to_gordon and tab.is_focused("Send")
   expect preview_lines(tab) == [
@@ -29,7 +30,7 @@ test "tapping an earlier message makes it the draft, and changes nothing else" {
     == ["4 points short", "2 points short > 4 short", "2 points short", "ready > 2 short"]
 
   wait(5s)
-  expect tab.texts(css(".bubble")) == chat and warmths(tab) == ["2", "0", "1"]
+  expect tab.texts(css(".bubble .content")) == chat and warmths(tab) == ["2", "0", "1"]
   expect phrasebook(tab) == book and tab.stored(:local, "diary") == save
 }
 
@@ -49,13 +50,13 @@ test "a reused message counts like any other, and an answered chat is just text"
     "You sent me those exact words last week. Efficient.",
     "Superb. It's actually fourteen.",
   ]
-  expect tab.texts(css(".bubble")).ends_with(ending) and warmths(tab)[0] == "4"
+  expect tab.texts(css(".bubble .content")).ends_with(ending) and warmths(tab)[0] == "4"
   expect note_lines(tab) == ["4 points short", "4 points short", "2 points short", "2 points short"]
   expect phrasebook(tab)[0] == "Sorry, Apologetic 3 14"
 
   tab.reload()
   open_chat(tab, "Gordon")
-  expect tab.texts(css(".bubble")).ends_with(ending)
+  expect tab.texts(css(".bubble .content")).ends_with(ending)
 }
 
 test "a reused message replaces half a draft, and can be mended like any other" {
@@ -87,7 +88,7 @@ test "Enter or Space on a message replaces a whole draft, and doesn't send" {
   expect preview_lines(tab)[2] == "Warmth from 1 to 1 or 2, Steady."
 
   tab.press("enter")
-  expect tab.texts(css(".mine")) == [to_jules, to_jules]
+  expect tab.texts(css(".mine .content")) == [to_jules, to_jules]
   expect note_lines(tab) == ["7 points short", "1 point short", "4 points short", "2 points short"]
 }
 
@@ -118,7 +119,7 @@ test "one reused message replaces another, and is dropped on leaving the chat" {
   expect preview_lines(tab)[2] == "Warmth from 1 to 1 or 2, Steady."
   expect note_lines(tab) == ["6 points short", "6 points short", "2 points short", "4 points short"]
 
-  tab.click(css(".theirs", text: "Knew I could count on you."))
+  tab.click(css(".theirs .content", text: "Knew I could count on you."))
   expect draft(tab) == mondays
   open_chat(tab, "Mom")
   open_chat(tab, "Gordon")

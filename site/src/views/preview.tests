@@ -29,7 +29,7 @@ test "a preview changes nothing, and goes with the last phrase" {
   (book, save) = (phrasebook(tab), tab.stored(:local, "diary"))
   compose(tab, "Ooh, tiger,|I should|sleep instead")
   screen = tab.screen()
-  bubbles = tab.texts(css(".bubble"))
+  bubbles = tab.texts(css(".bubble .content"))
   compose(tab, "and I miss you.")
   wait(5s)
   expect preview_lines(tab) == [
@@ -37,7 +37,7 @@ test "a preview changes nothing, and goes with the last phrase" {
     "Opener −2, ending −1.",
     "Warmth from 2 to −1 or 0, Wary or Steady.",
   ]
-  expect tab.texts(css(".feeling"))[0] == "Steady 2" and tab.texts(css(".bubble")) == bubbles
+  expect tab.texts(css(".feeling"))[0] == "Steady 2" and tab.texts(css(".bubble .content")) == bubbles
   expect phrasebook(tab) == book and tab.stored(:local, "diary") == save
 
   tab.click("Delete the last phrase")
