@@ -1,7 +1,7 @@
 import json
 import random { Rng }
 import test_tabs { BrowserTab, css, open_tab, role, wait }
-import ../playing { bar, begin, compose, open_on, save_after, say_whatever }
+import ../playing { bar, begin, compose, drift, note_lines, open_on, save_after, say_whatever }
 import ../rules/diary { Diary }
 import ../rules/players { diary_of, play }
 import ../story/scene { Day }
@@ -232,3 +232,20 @@ test "whatever happens to the save, the notices are true of it, and only a move 
     expect tab.stored(:local, "diary") == model.stored.text(drifted)
   }
 }
+
+test "Wednesday stays when the save loses whom it's for, and its next message mends the save" {
+  tab = drift(:mom, 2 * 4)
+  nameless = saved(tab).replace(`"important":"mom",`, each(`"important":null,`, ""))
+  tab.store(:local, "diary", nameless)
+  expect tab.texts(css(".today")) == ["Wednesday"] and notices(tab) == [unreadable]
+  expect saved(tab) == nameless
+
+  say_whatever(tab)
+  expect notices(tab) == []
+  tab.reload()
+  expect tab.texts(css(".today")) == ["Wednesday"]
+  expect saved(tab) == save_after(play(:mom, :lazy, 0), 2 * 4 + 1)
+  expect note_lines(tab) == [4, 4, 2, 2].map(points => "{points} points short")
+}
+
+fn saved(tab: BrowserTab) -> Text { tab.stored(:local, "diary") else panic("nothing is saved") }
