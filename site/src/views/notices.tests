@@ -1,7 +1,9 @@
 import json
 import random { Rng }
 import test_tabs { BrowserTab, css, open_tab, role, wait }
-import ../playing { bar, begin, compose, drift, note_lines, open_on, save_after, say_whatever }
+import ../playing {
+  bar, begin, compose, drift, go_back, note_lines, open_on, save_after, say_whatever,
+}
 import ../rules/diary { Diary }
 import ../rules/players { diary_of, play }
 import ../story/scene { Day }
@@ -171,14 +173,14 @@ test "wherever a save breaks off, the notice names the day that's shown" {
 // A plain model of one tab: the save that it last saw, and how many moves it's showing.
 data Model { stored: Save, seen: Save, shown: Int?, is_behind: Bool = false }
 
-// A tab goes on with the week that it has, if the save is garbled under it.
+// A tab goes on with the week that it has, if the save becomes unreadable under it.
 fn Model.catch_up(edit self) {
   if @stored != @seen { @is_behind = false }
   @seen = @stored
   match @stored {
-    :missing | :nameless => @shown = none
+    :missing => @shown = none
     :sound(moves) | :broken(moves) => @shown = moves
-    :garbled => {}
+    :garbled | :nameless => {}
   }
 }
 
@@ -249,3 +251,63 @@ test "Wednesday stays when the save loses whom it's for, and its next message me
 }
 
 fn saved(tab: BrowserTab) -> Text { tab.stored(:local, "diary") else panic("nothing is saved") }
+
+// Each field is kept, left out or given a wrong value, and the text may then be cut off.
+fn draw_damage(edit rng: Rng, diary: Diary) -> Text {
+  wrong = ["null", "7", `"nobody"`, "[7]", `{}`]
+  var fields = List<Text>()
+  for (name, value) in [
+    ("important", json.encode(diary.important)),
+    ("moves", json.encode(diary.moves)),
+    ("told", json.encode(diary.told)),
+  ] {
+    match rng.below(5) {
+      0 => {}
+      1 => fields.push("\"{name}\":{wrong[rng.below(wrong.size)]}")
+      else => fields.push("\"{name}\":{value}")
+    }
+  }
+
+  text = "\{{fields.join(",")}}"
+  if rng.below(6) == 0 { text.first_bytes(rng.below(text.size)) } else { text }
+}
+
+test "no save that's reported as unreadable changes the screen, or costs the week or its marks" {
+  set_time_limit(2m)
+  var rng = random.new(u64(each(0..4))), tried = 0
+  drifted = diary_of(play(:mom, :lazy, 0))
+  tab = open_tab("/")
+  for _ in 0..12 {
+    moves = 1 + rng.below(25)
+    diary = Diary { important: :mom, moves: drifted.moves[..moves], told: [:boss] }
+    tab.store(:local, "diary", json.encode(diary))
+    tab.press("1")
+    desk = tab.texts(css(".desk"))
+    damaged = draw_damage(edit rng, diary)
+    tab.store(:local, "diary", damaged)
+    if notices(tab) != [unreadable] { continue }
+
+    tried += 1
+    expect tab.texts(css(".desk")) == desk and saved(tab) == damaged
+    tab.press("backspace")
+    make_next_move(tab, moves)
+    expect notices(tab) == []
+    expect saved(tab) == json.encode(Diary { ..diary, moves: drifted.moves[..moves + 1] })
+  }
+
+  expect tried >= 4
+}
+
+test "under an unreadable save, going back mends it, and giving up closes the week in every tab" {
+  tab = drift(:mom, 2 * 4)
+  other = open_tab("/")
+  wednesday = saved(tab)
+  damaged = each(Save.garbled, Save.nameless).text(diary_of(play(:mom, :lazy, 0)))
+  tab.store(:local, "diary", damaged)
+  go_back(tab, "Wednesday")
+  expect saved(tab) == wednesday and notices(tab) == []
+
+  tab.store(:local, "diary", damaged)
+  for target in ["Go back", "Choose another sentence", "Give it up"] { other.click(target) }
+  expect tab.is_visible("Play for Mom") and notices(tab) == []
+}
