@@ -18,7 +18,7 @@ data Typing { contact: Contact, lines_left: Int }
 
 type Refused {}
 
-live saved = storage.slot("diary", Diary {}, on.outside_change: catch_up())
+live saved = storage.slot("diary", Diary {}, from_text: diary.from_text, on.outside_change: catch_up())
 var chosen_chat: Contact? = none
 var typing: Typing? = none
 
@@ -28,9 +28,7 @@ pub var draft = List<Phrase>()
 // Whether a change was refused because this tab was behind, and the save hasn't changed since.
 pub var was_behind = false
 pub live is_cut_short = not @saved.value.is_whole()
-
-// Moves that don't say whom they're for are as good as unreadable, since they give no week at all.
-pub live is_unreadable = @saved.is_unreadable or (@is_cut_short and @current is none)
+pub live is_unreadable = @saved.is_unreadable
 
 pub live current: Week? = @saved.value.week()
 pub live told = @saved.value.told

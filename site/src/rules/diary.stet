@@ -16,6 +16,15 @@ pub Move is Json
 pub data Diary { important: Contact? = none, moves: List<Move> = [], told: List<Contact> = [] }
 pub Diary is Json
 
+// Moves that don't say whom they're for can't be read, or they'd pass for a week that was given up.
+pub fn from_text(text: Str) -> Diary? {
+  claim if result is some(it) and it.week() is none { it.moves.is_empty() }
+
+  found = try json.try_decode<Diary>(text)
+  if found.important is none and not found.moves.is_empty() { return none }
+  found
+}
+
 // Everything that a player can do to the save. `put_away` is for a week that's over.
 pub type Change = begin(Contact) | play(Move) | go_back(morning: Day) | give_up | put_away
 

@@ -301,11 +301,15 @@ test "no save that's reported as unreadable changes the screen, or costs the wee
 test "under an unreadable save, going back mends it, and giving up closes the week in every tab" {
   tab = drift(:mom, 2 * 4)
   other = open_tab("/")
-  wednesday = saved(tab)
   damaged = each(Save.garbled, Save.nameless).text(diary_of(play(:mom, :lazy, 0)))
   tab.store(:local, "diary", damaged)
+
+  // This unsends nothing, so there's nothing to write.
   go_back(tab, "Wednesday")
-  expect saved(tab) == wednesday and notices(tab) == []
+  expect tab.texts(css(".today")) == ["Wednesday"]
+  expect saved(tab) == damaged and notices(tab) == [unreadable]
+  go_back(tab, "Tuesday")
+  expect saved(tab) == save_after(play(:mom, :lazy, 0), 4) and notices(tab) == []
 
   tab.store(:local, "diary", damaged)
   for target in ["Go back", "Choose another sentence", "Give it up"] { other.click(target) }
