@@ -18,7 +18,9 @@ data Typing { contact: Contact, lines_left: Int }
 
 type Refused {}
 
-live saved = storage.slot("diary", Diary {}, from_text: diary.from_text, on.outside_change: catch_up())
+live saved =
+  storage.slot("diary", Diary {}, from_text: diary.from_text, on.outside_change: catch_up())
+
 var chosen_chat: Contact? = none
 var typing: Typing? = none
 

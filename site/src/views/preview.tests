@@ -37,7 +37,8 @@ test "a preview changes nothing, and goes with the last phrase" {
     "Opener −2, ending −1.",
     "Warmth from 2 to −1 or 0, Wary or Steady.",
   ]
-  expect tab.texts(css(".feeling"))[0] == "Steady 2" and tab.texts(css(".bubble .content")) == bubbles
+  expect tab.texts(css(".feeling"))[0] == "Steady 2"
+    and tab.texts(css(".bubble .content")) == bubbles
   expect phrasebook(tab) == book and tab.stored(:local, "diary") == save
 
   tab.click("Delete the last phrase")
