@@ -184,7 +184,6 @@ pub proof fn lost_stays_lost(week: Week, later: Week) {
   }
 
   everyone_counts(week.sent)
-  everyone_counts(later.sent)
 }
 
 // Nor is anyone given false hope. If the two phrases are on offer, a whole answer can be made of
