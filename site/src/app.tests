@@ -1,6 +1,6 @@
 import test_tabs { css, open_tab, role, wait }
 import ./playing {
-  bar, begin, compose, drift_through_day, last_bubble, open_chat, save_after, say, say_whatever,
+  bar, begin, compose, drift_through_day, last_bubble, open_chat, save_on, say, say_whatever,
 }
 import ./rules/players { play }
 
@@ -108,7 +108,7 @@ test "two tabs can't both answer the same question" {
 // A browser tells a tab nothing while it's frozen, or kept for the Back button.
 test "a tab that missed the start of a week shows that week, and doesn't begin another over it" {
   tab = open_tab("/")
-  tab.store(:local, "diary", save_after(play(:mom, :tactful, 0), 3 * 4), is_heard: false)
+  tab.store(:local, "diary", save_on(play(:mom, :tactful, 0), :thursday), is_heard: false)
   tab.click("Play for Gordon")
   expect tab.texts(css(".today")) == ["Thursday"]
   expect tab.texts(css(".note h2")) == ["On Sunday, tell Mom:"]
@@ -117,7 +117,7 @@ test "a tab that missed the start of a week shows that week, and doesn't begin a
 test "Monday's draft isn't sent as Saturday's answer by a tab that missed the days between" {
   tab = begin("Gordon")
   compose(tab, "Sorry,|I should|have offered|sorry again.")
-  tab.store(:local, "diary", save_after(play(:boss, :lazy, 0), 5 * 4), is_heard: false)
+  tab.store(:local, "diary", save_on(play(:boss, :lazy, 0), :saturday), is_heard: false)
   tab.click("Send")
   expect tab.texts(css(".today")) == ["Saturday"] and tab.count(css(".unanswered")) == 3
   expect tab.texts(css(".draft")) == ["Tap a suggestion"]

@@ -3,7 +3,7 @@
 import random
 import test_tabs { BrowserTab, css, open_tab, wait }
 import ./playing {
-  bar, begin, count_tab_stops, open_chat, open_on, preview_lines, reasons, reusable, save_after,
+  bar, begin, count_tab_stops, open_chat, open_on, preview_lines, reasons, reusable, save_on,
   warmths,
 }
 import ./rules/grammar
@@ -298,7 +298,7 @@ test "a weekend's note and warning say that there's no way left exactly when the
   weekdays =
     week.sent[..18].map(it => Sent { to: it.to, day: Int(it.day), phrases: it.sentence.phrases })
   var model = Model { important, day: 6, sent: weekdays }, rng = random.new(seed)
-  tab = open_on(save_after(week, 5 * 4))
+  tab = open_on(save_on(week, :saturday))
   while model.sent.size < 23 {
     if model.waiting().is_empty() {
       model.day += 1
@@ -350,20 +350,24 @@ test "a week in which a message is reused whenever one can be matches the plain 
   expect_same_looking_back(tab, model)
 }
 
-// Each screen from which the save can be changed: how many moves lead to it, and what's then
-// clicked.
-table Screen   | moves: Int? | clicks: List<Text> {
-  welcome      | none        | []
-  whole_draft  | 0           | List.filled(4, css(".suggestion:first-child"))
-  bedtime      | 3           | []
-  going_back   | 5           | ["Go back", "To Monday morning"]
-  giving_up    | 5           | ["Go back", "Choose another sentence"]
-  ending       | 26          | ["Put the phone down"]
-  looking_back | 26          | ["Put the phone down", "Go back to Friday morning"]
+// Each screen from which the save can be changed: the day, how many of its messages have been sent,
+// and what's then clicked. The welcome screen has no week, so its day is just the other tab's.
+table Screen   | day: Day | sent: Int | clicks: List<Text> {
+  welcome      | :tuesday | 1         | []
+  whole_draft  | :monday  | 0         | List.filled(4, css(".suggestion:first-child"))
+  bedtime      | :monday  | 3         | []
+  going_back   | :tuesday | 1         | ["Go back", "To Monday morning"]
+  giving_up    | :tuesday | 1         | ["Go back", "Choose another sentence"]
+  ending       | :sunday  | 2         | ["Put the phone down"]
+  looking_back | :sunday  | 2         | ["Put the phone down", "Go back to Friday morning"]
 }
 
 fn go_to(tab: BrowserTab, screen: Screen, week: Week) {
-  tab.store(:local, "diary", screen.moves.map(moves => save_after(week, moves)))
+  tab.store(
+    :local,
+    "diary",
+    if screen == :welcome { none } else { save_on(week, screen.day, sent: screen.sent) },
+  )
   tab.reload()
   for target in screen.clicks { tab.click(target) }
   wait(1s)
@@ -375,7 +379,7 @@ test "no control on any screen changes a week that its tab hasn't shown" with te
   week = play(:boss, :lazy, 0)
 
   // This is another week at the same point, so it would take the same moves.
-  missed = save_after(play(:mom, :lazy, 0), screen.moves else 5)
+  missed = save_on(play(:mom, :lazy, 0), screen.day, sent: screen.sent)
   tab = open_tab("/")
   go_to(tab, screen, week)
 

@@ -3,7 +3,7 @@ import json
 import test_tabs { BrowserTab, css, open_tab, wait }
 import ./rules/players { diary_of, play }
 import ./rules/week { Week }
-import ./story/scene { Contact }
+import ./story/scene { Contact, Day }
 
 pub fn begin(name: Str) -> BrowserTab {
   tab = open_tab("/")
@@ -63,10 +63,18 @@ pub fn count_tab_stops(tab: BrowserTab) -> Int {
   stops
 }
 
-// The save as it was after the first few moves of this week. A day is three messages and a sleep.
-pub fn save_after(week: Week, moves: Int) -> Text {
+pub fn messages_on(day: Day) -> Int {
+  if day == :sunday { 2 } else { 3 }
+}
+
+// The save of this week as it was on that day, once `sent` of the day's messages had gone.
+pub fn save_on(week: Week, day: Day, sent: Int = 0) -> Text {
+  require day != :last_week and 0 <= sent <= messages_on(day)
+
+  // An earlier day's moves are its messages and a sleep.
+  earlier_moves = Day.all[1..Int(day)].sum(earlier => messages_on(earlier) + 1)
   var diary = diary_of(week)
-  diary.moves.truncate(moves)
+  diary.moves.truncate(earlier_moves + sent)
   diary.told.clear()
   json.encode(diary)
 }
@@ -78,9 +86,16 @@ pub fn open_on(save: Str) -> BrowserTab {
   tab
 }
 
-// Opens the page after this many moves of a week in which the first suggestion is always taken.
-pub fn drift(important: Contact, moves: Int) -> BrowserTab {
-  open_on(save_after(play(important, :lazy, 0), moves))
+// Opens the page partway through a week in which the first suggestion is always taken.
+pub fn drift(important: Contact, day: Day, sent: Int = 0) -> BrowserTab {
+  open_on(save_on(play(important, :lazy, 0), day, sent: sent))
+}
+
+pub fn drift_to_the_end(important: Contact) -> BrowserTab { drift(important, :sunday, sent: 2) }
+
+// Opens the page on a week that's been played up to its last message.
+pub fn resume_at_last_question(week: Week) -> BrowserTab {
+  open_on(save_on(week, :sunday, sent: 1))
 }
 
 pub fn preview_lines(tab: BrowserTab) -> List<Text> { tab.texts(css(".preview p")) }
@@ -117,6 +132,3 @@ pub fn reasons(tab: BrowserTab, name: Str) -> List<Text> {
   tab.click(css(".people summary", showing: name))
   rows
 }
-
-// Opens the page on a week that's been played up to its last message.
-pub fn resume_at_last_question(week: Week) -> BrowserTab { open_on(save_after(week, 6 * 4 + 1)) }

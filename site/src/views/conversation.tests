@@ -2,7 +2,7 @@ import random
 import test_tabs { BrowserTab, css, open_blank_tab, open_tab, role, wait }
 import ../playing {
   bar, begin, compose, drift, go_back, note_lines, open_chat, open_on, phrasebook, preview_lines,
-  reusable, reuse, save_after, say, say_whatever, warmths,
+  reusable, reuse, save_on, say, say_whatever, warmths,
 }
 import ../rules/players { play }
 import ../story/scene { Contact, Day }
@@ -105,7 +105,7 @@ test "an Enter that's held down on a message doesn't go on to send it" {
 
 test "one reused message replaces another, and is dropped on leaving the chat" {
   mondays = "Sorry, I should have offered, sorry again."
-  tab = drift(:mom, 5 * 4)
+  tab = drift(:mom, :saturday)
   reuse(tab, to_gordon)
   expect note_lines(tab) == [
     "6 points short > 8 short",
@@ -140,7 +140,7 @@ test "a reused draft is dropped on a reload, and when another tab changes the we
 }
 
 test "a reused message gets the warning, if it would leave no way to say it" {
-  tab = drift(:sweetheart, 5 * 4)
+  tab = drift(:sweetheart, :saturday)
   say(tab, "Sorry,|I'd hate to|promise anything|and I miss you.")
   tab.click("Answer Mom")
   say_whatever(tab)
@@ -158,7 +158,7 @@ test "a reused message gets the warning, if it would leave no way to say it" {
 
 test "the big question can get a reused answer once it's been asked, and then the chats are text" {
   wednesdays = "Sorry, I don't deserve your patience, please don't hate me."
-  tab = drift(:mom, 6 * 4)
+  tab = drift(:mom, :sunday)
   for _ in 0..4 { tab.press("1") }
   tab.click("Send")
   expect tab.is_visible("Mom is typing…") and reusable(tab) == []
@@ -199,7 +199,7 @@ test "a message that's been crowded out is just text, and tapping it leaves the 
 }
 
 test "of Gordon's six messages on Saturday, only the two that answer a favor can be reused" {
-  tab = drift(:mom, 5 * 4)
+  tab = drift(:mom, :saturday)
   expect tab.count(css(".mine")) == 6
   expect reusable(tab) == [to_gordon, "Sorry, I should have offered, sorry again."]
 }
@@ -233,7 +233,7 @@ fn is_in_view(tab: BrowserTab, line: Str) -> Bool {
 }
 
 test "Saturday opens at its question, though the chat was scrolled up on Friday night" {
-  tab = drift(:mom, 4 * 4 + 3)
+  tab = drift(:mom, :friday, sent: 3)
   open_chat(tab, "Gordon")
   scroll_up(tab)
   tab.click("Sleep until Saturday")
@@ -242,7 +242,7 @@ test "Saturday opens at its question, though the chat was scrolled up on Friday 
 
 test "going back opens at that morning's question, even if it's the same morning" {
   question = "Anything you'd like to say?"
-  tab = drift(:mom, 5 * 4)
+  tab = drift(:mom, :saturday)
   reuse(tab, "Sorry, I should have offered, sorry again.")
   go_back(tab, "Friday")
   expect is_in_view(tab, question) and draft(tab) == "Tap a suggestion"
@@ -278,10 +278,12 @@ test "a new day or a morning shows the chat's end, however it comes, and another
   set_time_limit(2m)
   turn = each(Turn.all)
   var rng = random.new(u64(Int(turn)))
-  (important, today) = (Contact.all[rng.below(3)], 4 + rng.below(2))
-  earlier = 3 + rng.below(today - 3)
+  (important, today) = (Contact.all[rng.below(3)], [Day.thursday, :friday][rng.below(2)])
+  tomorrow = Day.all[Int(today) + 1]
+  earlier_days = Day.all[Int(Day.wednesday)..Int(today)]
+  earlier = earlier_days[rng.below(earlier_days.size)]
   week = play(important, :lazy, 0)
-  tab = open_on(save_after(week, 4 * (today - 1) + turn.sent_today))
+  tab = open_on(save_on(week, today, sent: turn.sent_today))
   open_chat(tab, "Gordon")
   tab.scroll_by(role(:log), 0, -F64(50 + rng.below(400)))
   was_hidden = hidden_below(tab)
@@ -289,15 +291,15 @@ test "a new day or a morning shows the chat's end, however it comes, and another
 
   match turn {
     :sleep => tab.click(css(".next"))
-    :go_back_some_days => go_back(tab, Day.all[earlier].title)
-    :go_back_to_today | :go_back_at_once => go_back(tab, Day.all[today].title)
-    :other_sleeps => tab.store(:local, "diary", save_after(week, 4 * today))
-    :other_goes_back => tab.store(:local, "diary", save_after(week, 4 * (earlier - 1)))
-    :other_restarts_today => tab.store(:local, "diary", save_after(week, 4 * (today - 1)))
-    :other_is_in_tomorrow => tab.store(:local, "diary", with_mom_answered(week, today + 1))
+    :go_back_some_days => go_back(tab, earlier.title)
+    :go_back_to_today | :go_back_at_once => go_back(tab, today.title)
+    :other_sleeps => tab.store(:local, "diary", save_on(week, tomorrow))
+    :other_goes_back => tab.store(:local, "diary", save_on(week, earlier))
+    :other_restarts_today => tab.store(:local, "diary", save_on(week, today))
+    :other_is_in_tomorrow => tab.store(:local, "diary", with_mom_answered(week, tomorrow))
     :other_answers_mom => tab.store(:local, "diary", with_mom_answered(week, today))
     :missed_a_night => {
-      tab.store(:local, "diary", save_after(week, 4 * today), is_heard: false)
+      tab.store(:local, "diary", save_on(week, tomorrow), is_heard: false)
       tab.click(css(".next"))
     }
   }
@@ -308,16 +310,16 @@ test "a new day or a morning shows the chat's end, however it comes, and another
 }
 
 // The save of a day on which only Mom has been answered.
-fn with_mom_answered(week: Week, day: Int) -> Text? {
+fn with_mom_answered(week: Week, day: Day) -> Text? {
   tab = open_tab("/", browser: "elsewhere")
-  tab.store(:local, "diary", save_after(week, 4 * (day - 1)))
+  tab.store(:local, "diary", save_on(week, day))
   open_chat(tab, "Mom")
   say_whatever(tab)
   tab.stored(:local, "diary")
 }
 
 test "reusing a message and a reply's arrival leave what's being read where it is" {
-  tab = drift(:mom, 5 * 4)
+  tab = drift(:mom, :saturday)
   tab.scroll_by(role(:log), 0, -5000)
   heading = css("h3", text: "Last week")
   place = tab.bounding_box(heading).y
@@ -332,7 +334,7 @@ test "reusing a message and a reply's arrival leave what's being read where it i
 }
 
 test "a message or a photo gives its sender first, and a day's heading has none" {
-  tab = drift(:mom, 4)
+  tab = drift(:mom, :tuesday)
   spoken = tab.screen().words().list().join(" ")
   expect spoken.contains("Gordon: Knew I could count on you.")
   expect spoken.contains("Gordon: (A mug that says WE STICK AROUND, crookedly)")

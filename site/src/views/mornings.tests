@@ -1,12 +1,14 @@
 import test_tabs { BrowserTab, css, open_tab, wait }
-import ../playing { begin, drift, note_lines, reasons, say, say_whatever, warmths }
+import ../playing {
+  begin, drift, drift_to_the_end, note_lines, reasons, say, say_whatever, warmths,
+}
 import ../story/scene { Contact, Day }
 
 with test_tabs
 
 // A week for Jules that drifts until Saturday, and is only just saved.
 fn narrow_ending() -> BrowserTab {
-  tab = drift(:sweetheart, 5 * 4)
+  tab = drift(:sweetheart, :saturday)
   say(tab, "Sorry,|I'd hate to|promise anything|and I miss you.")
   tab.click("Answer Mom")
   say_whatever(tab)
@@ -60,7 +62,7 @@ test "going back from the ending asks first, and keeps the mark for having said 
 }
 
 fn drifted_ending() -> BrowserTab {
-  tab = drift(:mom, 26)
+  tab = drift_to_the_end(:mom)
   tab.click("Put the phone down")
   tab
 }
@@ -105,7 +107,7 @@ test "on a phone, going back from the foot of the ending starts at the top of th
 
 test "in any window, a morning's row fits without a sideways scroll" {
   set_time_limit(2m)
-  tab = drift(each(Contact.all), 26)
+  tab = drift_to_the_end(each(Contact.all))
   tab.click("Put the phone down")
 
   // The widths are on each side of where the layout changes.

@@ -1,11 +1,12 @@
 import test_tabs { BrowserTab, css, open_tab, wait }
 import ../playing {
-  begin, compose, drift, go_back, open_chat, preview_lines, resume_at_last_question, save_after,
-  say, say_whatever,
+  begin, compose, drift, go_back, messages_on, open_chat, preview_lines, resume_at_last_question,
+  save_on, say, say_whatever,
 }
 import ../rules/phrases { Phrase }
 import ../rules/players { play }
 import ../rules/ranking { suggestions }
+import ../story/scene { Day }
 
 const no_way_left =
   "There's no way left to say it this week. Go back to an earlier morning, or see it through."
@@ -57,11 +58,13 @@ test "the tip is offered until the whole note is ready, or Sunday's first messag
   week = play(:mom, :tactful, 0)
   tab = open_tab("/")
   var seen = Set<Int>()
-  for moves in 0..=26 {
-    tab.store(:local, "diary", save_after(week, moves))
-    ready = tab.count(css(".note .ready"))
-    expect tab.is_visible("Stuck?") == (ready < 4 and moves <= 6 * 4)
-    seen.add(ready)
+  for day in Day.all[1..] {
+    for sent in 0..=messages_on(day) {
+      tab.store(:local, "diary", save_on(week, day, sent: sent))
+      ready = tab.count(css(".note .ready"))
+      expect tab.is_visible("Stuck?") == (ready < 4 and (day != :sunday or sent == 0))
+      seen.add(ready)
+    }
   }
 
   expect seen.has(3) and seen.has(4)
@@ -74,7 +77,7 @@ test "what the tips say is always on offer really is" (said: List<Phrase>) {
 }
 
 test "the note says when there's no way left, until the week is over" with test_tabs {
-  tab = drift(:mom, 5 * 4)
+  tab = drift(:mom, :saturday)
   say_whatever(tab)
   expect tab.texts(css(".summary")) == [practice("4 phrases")]
 
@@ -96,7 +99,7 @@ test "the note says when there's no way left, until the week is over" with test_
 }
 
 test "going back from a lost Sunday brings back the advice to practice" with test_tabs {
-  tab = drift(:mom, 6 * 4)
+  tab = drift(:mom, :sunday)
   expect tab.texts(css(".summary")) == [no_way_left]
   for target in ["Go back", "To Saturday morning", "Unsend it all"] { tab.click(target) }
   expect tab.texts(css(".summary")) == [practice("4 phrases")]
@@ -104,7 +107,7 @@ test "going back from a lost Sunday brings back the advice to practice" with tes
 
 // Two messages are left, and few of the ways to send them are any good.
 fn narrow_saturday() -> BrowserTab {
-  tab = drift(:sweetheart, 5 * 4)
+  tab = drift(:sweetheart, :saturday)
   say(tab, "Sorry,|I'd hate to|promise anything|and I miss you.")
   tab.click("Answer Mom")
   say_whatever(tab)
@@ -142,7 +145,7 @@ test "a message can lose the week without moving the note's lines, but a draft c
 }
 
 test "on a phone, where the summary is otherwise only spoken, a lost week shows it" with test_tabs {
-  tab = drift(:mom, 6 * 4)
+  tab = drift(:mom, :sunday)
   tab.resize(360, 680)
   summary = tab.bounding_box(css(".summary"))
   expect summary.width > 300.0 and not tab.overflows_horizontally(css(".summary"))
@@ -161,7 +164,7 @@ test "the help warns that the note can't always tell" with test_tabs {
 }
 
 test "a lost week is still lost at the big question and afterward, on a phone too" with test_tabs {
-  tab = drift(:mom, 6 * 4 + 1)
+  tab = drift(:mom, :sunday, sent: 1)
   tab.resize(390, 800)
   expect tab.texts(css(".standing")) == [6, 6, 2, 4].map(points => "{points} points short")
   expect tab.texts(css(".summary")) == [no_way_left] and not tab.is_visible("Stuck?")
@@ -179,7 +182,7 @@ test "a lost week is still lost at the big question and afterward, on a phone to
 }
 
 test "a missing opener doesn't lose the week, though it's too late for the tip" with test_tabs {
-  tab = drift(:sweetheart, 5 * 4 + 1)
+  tab = drift(:sweetheart, :saturday, sent: 1)
   say(tab, "Don't be mad, but|I admit|being scared|sorry again.")
   tab.click("Answer Jules")
   say(tab, "Sorry,|I don't deserve|this|and I mean it.")

@@ -2,7 +2,7 @@ import json
 import random { Rng }
 import test_tabs { BrowserTab, css, open_tab, role, wait }
 import ../playing {
-  bar, begin, compose, drift, go_back, note_lines, open_on, save_after, say_whatever,
+  bar, begin, compose, drift, go_back, note_lines, open_on, save_on, say_whatever,
 }
 import ../rules/diary { Diary }
 import ../rules/players { diary_of, play }
@@ -19,7 +19,7 @@ fn cut_short(day: Str) -> Text {
 
 fn notices(tab: BrowserTab) -> List<Text> { tab.texts(role(:alert)) }
 
-fn thursday() -> Text { save_after(play(:mom, :lazy, 0), 3 * 4) }
+fn thursday() -> Text { save_on(play(:mom, :lazy, 0), :thursday) }
 
 // Tuesday's message to Gordon becomes one that wasn't suggested.
 fn forged_thursday() -> Text {
@@ -120,7 +120,12 @@ test "in any window, a notice can be seen and covers no control" {
   tab.click("Play for Jules")
   expect_in_the_clear(tab, 2)
   for _ in 0..4 { tab.click(css(".suggestion:first-child")) }
-  tab.store(:local, "diary", Save.broken(26).text(diary_of(play(:mom, :lazy, 0))), is_heard: false)
+  tab.store(
+    :local,
+    "diary",
+    Save.broken(moves_in_a_week).text(diary_of(play(:mom, :lazy, 0))),
+    is_heard: false,
+  )
   tab.click("Send")
   expect_in_the_clear(tab, 2)
   tab.click("Put the phone down")
@@ -128,9 +133,17 @@ test "in any window, a notice can be seen and covers no control" {
   expect_in_the_clear(tab, 2)
 }
 
+// A save counts in moves. A day has three messages and a sleep, and Sunday has just two messages.
+const moves_in_a_day = 4
+const moves_in_a_week = 6 * moves_in_a_day + 2
+
+fn day_after(moves: Int) -> Day { Day.all[Int(Day.monday) + moves / moves_in_a_day] }
+
+fn is_bedtime(moves: Int) -> Bool { day_after(moves + 1) != day_after(moves) }
+
 // Saves of a week of drifting for Mom. A `broken` one has a bad move after that many good ones, and
 // a `nameless` one has moves but doesn't say whom they're for.
-type Moves = Int where 0 <= it <= 26
+type Moves = Int where 0 <= it <= moves_in_a_week
 type Save = missing | garbled | nameless | sound(Moves) | broken(Moves)
 
 fn Save.text(self, drifted: Diary) -> Text? {
@@ -151,17 +164,17 @@ fn Save.notices(self) -> List<Text> {
   match self {
     :missing | :sound(_) => []
     :garbled | :nameless => [unreadable]
-    :broken(good) => [cut_short(Day.all[1 + good / 4].title)]
+    :broken(good) => [cut_short(day_after(good).title)]
   }
 }
 
 test "wherever a save breaks off, the notice names the day that's shown" {
   drifted = diary_of(play(:mom, :lazy, 0))
   tab = open_tab("/")
-  for good in 0..=26 {
+  for good in 0..=moves_in_a_week {
     for save in [Save.sound(good), Save.broken(good)] {
       tab.store(:local, "diary", save.text(drifted))
-      expect tab.texts(css(".today")) == [Day.all[1 + good / 4].title]
+      expect tab.texts(css(".today")) == [day_after(good).title]
       expect notices(tab) == save.notices()
     }
   }
@@ -187,13 +200,13 @@ fn Model.catch_up(edit self) {
 fn make_next_move(tab: BrowserTab, shown: Int?) {
   moves = shown else return tab.click("Play for Mom")
   if bar(tab).is_empty() { tab.click(css(".next")) }
-  if moves % 4 != 3 { say_whatever(tab) }
+  if not is_bedtime(moves) { say_whatever(tab) }
 }
 
 type Step = heard(Save) | missed(Save) | reload | move
 
 fn draw_step(edit rng: Rng) -> Step {
-  moves = Moves(rng.below(27))
+  moves = Moves(rng.below(moves_in_a_week + 1))
   save = [Save.missing, :garbled, :nameless, :sound(moves), :broken(moves)][rng.below(5)]
   [Step.heard(save), :missed(save), :missed(save), :reload, :move, :move][rng.below(6)]
 }
@@ -236,7 +249,7 @@ test "whatever happens to the save, the notices are true of it, and only a move 
 }
 
 test "Wednesday stays when the save loses whom it's for, and its next message mends the save" {
-  tab = drift(:mom, 2 * 4)
+  tab = drift(:mom, :wednesday)
   nameless = saved(tab).replace(`"important":"mom",`, each(`"important":null,`, ""))
   tab.store(:local, "diary", nameless)
   expect tab.texts(css(".today")) == ["Wednesday"] and notices(tab) == [unreadable]
@@ -246,7 +259,7 @@ test "Wednesday stays when the save loses whom it's for, and its next message me
   expect notices(tab) == []
   tab.reload()
   expect tab.texts(css(".today")) == ["Wednesday"]
-  expect saved(tab) == save_after(play(:mom, :lazy, 0), 2 * 4 + 1)
+  expect saved(tab) == save_on(play(:mom, :lazy, 0), :wednesday, sent: 1)
   expect note_lines(tab) == [4, 4, 2, 2].map(points => "{points} points short")
 }
 
@@ -278,7 +291,7 @@ test "no save that's reported as unreadable changes the screen, or costs the wee
   drifted = diary_of(play(:mom, :lazy, 0))
   tab = open_tab("/")
   for _ in 0..12 {
-    moves = 1 + rng.below(25)
+    moves = 1 + rng.below(moves_in_a_week - 1)
     diary = Diary { important: :mom, moves: drifted.moves[..moves], told: [:boss] }
     tab.store(:local, "diary", json.encode(diary))
     tab.press("1")
@@ -299,7 +312,7 @@ test "no save that's reported as unreadable changes the screen, or costs the wee
 }
 
 test "under an unreadable save, going back mends it, and giving up closes the week in every tab" {
-  tab = drift(:mom, 2 * 4)
+  tab = drift(:mom, :wednesday)
   other = open_tab("/")
   damaged = each(Save.garbled, Save.nameless).text(diary_of(play(:mom, :lazy, 0)))
   tab.store(:local, "diary", damaged)
@@ -309,7 +322,7 @@ test "under an unreadable save, going back mends it, and giving up closes the we
   expect tab.texts(css(".today")) == ["Wednesday"]
   expect saved(tab) == damaged and notices(tab) == [unreadable]
   go_back(tab, "Tuesday")
-  expect saved(tab) == save_after(play(:mom, :lazy, 0), 4) and notices(tab) == []
+  expect saved(tab) == save_on(play(:mom, :lazy, 0), :tuesday) and notices(tab) == []
 
   tab.store(:local, "diary", damaged)
   for target in ["Go back", "Choose another sentence", "Give it up"] { other.click(target) }

@@ -1,5 +1,5 @@
 import test_tabs { css }
-import ../playing { begin, compose, drift, reasons, say, warmths }
+import ../playing { begin, compose, drift, drift_to_the_end, reasons, say, warmths }
 
 test "each person's mood follows their own chat" with test_tabs {
   tab = begin("Gordon")
@@ -30,7 +30,7 @@ test "each warmth is beside its mood, and the panel says where the moods begin" 
 }
 
 test "a contact opens to what each message added, oldest first" with test_tabs {
-  tab = drift(:mom, 3 * 4)
+  tab = drift(:mom, :thursday)
   expect tab.texts(css(".feeling"))[2] == "Cold −6"
   expect tab.count(css(".people tr")) == 0
   expect reasons(tab, "Jules") == [
@@ -53,7 +53,7 @@ test "the keyboard opens a contact, whose rows gain a message only once it's sen
 }
 
 test "a whole week's rows have both of Sunday's messages, and fit a narrow panel" with test_tabs {
-  tab = drift(:sweetheart, 26)
+  tab = drift_to_the_end(:sweetheart)
   tab.resize(each(320, 761, 1121), 680)
   tab.click(css(".people summary", showing: "Jules"))
   expect tab.texts(css(".people td:first-child"))[6..] == ["Saturday", "Sunday", "Sunday"]
@@ -64,7 +64,7 @@ test "a whole week's rows have both of Sunday's messages, and fit a narrow panel
 }
 
 test "an open contact's rows stay inside the panel's borders" with test_tabs {
-  tab = drift(:sweetheart, 26)
+  tab = drift_to_the_end(:sweetheart)
   tab.click(css(".people summary", showing: "Jules"))
   for width in [320, 390, 761, 1121, 1280] {
     tab.resize(width, 800)

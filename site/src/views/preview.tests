@@ -70,7 +70,7 @@ test "a dodge has one result" {
 }
 
 test "a reproach is answered by owning up, or by a denial" {
-  tab = drift(:mom, 4 * 4)
+  tab = drift(:mom, :friday)
   compose(tab, "Don't be mad, but|I blame|myself|sorry again.")
   expect preview_lines(tab)[0] == "Gordon will take this as owning up."
   clear_draft(tab)
@@ -150,7 +150,7 @@ fn send_and_go_on(tab: BrowserTab) {
 }
 
 test "only the message that loses the week has the warning, and it can still be sent" {
-  tab = drift(:mom, 5 * 4)
+  tab = drift(:mom, :saturday)
 
   // These are Saturday's three messages, and Sunday's first.
   for (is_warned, is_lost) in [(false, false), (true, false), (false, true), (false, true)] {
@@ -163,7 +163,7 @@ test "only the message that loses the week has the warning, and it can still be 
 }
 
 test "the warnings lead the way through a narrow weekend" {
-  tab = drift(:sweetheart, 5 * 4)
+  tab = drift(:sweetheart, :saturday)
   compose(tab, "Sorry,|I'd hate to|promise anything|and I miss you.")
   expect preview_lines(tab)[3..] == []
   send_and_go_on(tab)
@@ -249,7 +249,7 @@ test "in any window, the preview is in view whenever Send is, and doesn't move i
 test "the tallest preview, which has the warning, is also in view whenever Send is" {
   set_time_limit(2m)
   (width, height) = each((320, 480), (360, 680), (844, 390))
-  tab = drift(:mom, 5 * 4 + 1)
+  tab = drift(:mom, :saturday, sent: 1)
   tab.resize(width, height)
   for _ in 0..3 { tab.press("1") }
   expect_beside_send(tab, height)
