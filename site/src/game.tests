@@ -3,8 +3,8 @@
 import random
 import test_tabs { BrowserTab, css, open_tab, wait }
 import ./playing {
-  bar, begin, count_tab_stops, open_chat, open_on, preview_lines, reasons, reusable, save_on,
-  warmths,
+  bar, begin, count_tab_stops, go_back, open_chat, open_on, preview_lines, reasons, reusable,
+  save_on, warmths,
 }
 import ./rules/grammar
 import ./rules/phrases { Habit }
@@ -262,9 +262,7 @@ test "a week played in two tabs, with reloads and going back, matches a plain mo
     tab = tabs[rng.below(2)]
     waiting = model.waiting()
     if detours.first() is some((size, morning)) and model.sent.size == size {
-      tab.click("Go back")
-      tab.click("To {Day.all[morning].title} morning")
-      tab.click("Unsend it all")
+      go_back(tab, Day.all[morning])
       model.day = morning
       model.sent.retain(it => it.day < morning)
       _ = detours.remove(0)

@@ -32,8 +32,18 @@ pub fn say(tab: BrowserTab, phrases: Str) {
   wait(5s)
 }
 
-pub fn say_whatever(tab: BrowserTab) {
+// Takes the first suggestion each time, with the pointer.
+pub fn tap_whatever(tab: BrowserTab) {
   for _ in 0..4 { tab.click(css(".suggestion:first-child")) }
+}
+
+// Does that from the keyboard, which doesn't scroll the page to the bar as a click does.
+pub fn press_whatever(tab: BrowserTab, phrases: Int = 4) {
+  for _ in 0..phrases { tab.press("1") }
+}
+
+pub fn say_whatever(tab: BrowserTab) {
+  tap_whatever(tab)
   tab.click("Send")
   wait(5s)
 }
@@ -46,8 +56,25 @@ pub fn drift_through_day(tab: BrowserTab) {
   }
 }
 
-pub fn go_back(tab: BrowserTab, day: Str) {
-  for target in ["Go back", "To {day} morning", "Unsend it all"] { tab.click(target) }
+// These two stop at the question, and the next two say yes to it.
+pub fn ask_to_go_back(tab: BrowserTab, morning: Day) {
+  tab.click("Go back")
+  tab.click("To {morning.title} morning")
+}
+
+pub fn ask_to_give_up(tab: BrowserTab) {
+  tab.click("Go back")
+  tab.click("Choose another sentence")
+}
+
+pub fn go_back(tab: BrowserTab, morning: Day) {
+  ask_to_go_back(tab, morning)
+  tab.click("Unsend it all")
+}
+
+pub fn give_up(tab: BrowserTab) {
+  ask_to_give_up(tab)
+  tab.click("Give it up")
 }
 
 // How many presses of Tab take the focus right round the screen. At one stop nothing has it.

@@ -1,8 +1,8 @@
 import random
 import test_tabs { BrowserTab, css, open_blank_tab, open_tab, role, wait }
 import ../playing {
-  bar, begin, compose, drift, go_back, note_lines, open_chat, open_on, phrasebook, preview_lines,
-  reusable, reuse, save_on, say, say_whatever, warmths,
+  bar, begin, compose, drift, go_back, note_lines, open_chat, open_on, phrasebook, press_whatever,
+  preview_lines, reusable, reuse, save_on, say, say_whatever, warmths,
 }
 import ../rules/players { play }
 import ../story/scene { Contact, Day }
@@ -77,7 +77,7 @@ test "a reused message replaces half a draft, and can be mended like any other" 
 test "Enter or Space on a message replaces a whole draft, and doesn't send" {
   tab = begin("Mom")
   open_chat(tab, "Jules")
-  for _ in 0..4 { tab.press("1") }
+  press_whatever(tab)
   expect draft(tab) != to_jules and tab.is_focused("Send")
   for _ in 0..2 { tab.press("shift+tab") }
   expect tab.is_focused(role(:button, "Say it again: {to_jules}"))
@@ -159,7 +159,7 @@ test "a reused message gets the warning, if it would leave no way to say it" {
 test "the big question can get a reused answer once it's been asked, and then the chats are text" {
   wednesdays = "Sorry, I don't deserve your patience, please don't hate me."
   tab = drift(:mom, :sunday)
-  for _ in 0..4 { tab.press("1") }
+  press_whatever(tab)
   tab.click("Send")
   expect tab.is_visible("Mom is typing…") and reusable(tab) == []
   wait(10s)
@@ -244,12 +244,12 @@ test "going back opens at that morning's question, even if it's the same morning
   question = "Anything you'd like to say?"
   tab = drift(:mom, :saturday)
   reuse(tab, "Sorry, I should have offered, sorry again.")
-  go_back(tab, "Friday")
+  go_back(tab, :friday)
   expect is_in_view(tab, question) and draft(tab) == "Tap a suggestion"
 
   scroll_up(tab)
   expect not is_in_view(tab, question)
-  go_back(tab, "Friday")
+  go_back(tab, :friday)
   expect is_in_view(tab, question)
 }
 
@@ -291,8 +291,8 @@ test "a new day or a morning shows the chat's end, however it comes, and another
 
   match turn {
     :sleep => tab.click(css(".next"))
-    :go_back_some_days => go_back(tab, earlier.title)
-    :go_back_to_today | :go_back_at_once => go_back(tab, today.title)
+    :go_back_some_days => go_back(tab, earlier)
+    :go_back_to_today | :go_back_at_once => go_back(tab, today)
     :other_sleeps => tab.store(:local, "diary", save_on(week, tomorrow))
     :other_goes_back => tab.store(:local, "diary", save_on(week, earlier))
     :other_restarts_today => tab.store(:local, "diary", save_on(week, today))

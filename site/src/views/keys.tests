@@ -1,5 +1,5 @@
 import test_tabs { BrowserTab, css, open_tab, wait }
-import ../playing { begin, count_tab_stops, last_bubble }
+import ../playing { begin, count_tab_stops, last_bubble, press_whatever }
 
 with test_tabs
 
@@ -20,7 +20,7 @@ test "a message can be written, mended and sent from the keyboard" {
 
 test "Enter still sends after a click on the note" {
   tab = begin("Gordon")
-  for _ in 0..4 { tab.press("1") }
+  press_whatever(tab)
   tab.click(css(".note h2"))
   tab.press("enter")
   expect last_bubble(tab) == "Sorry, I should have offered, sorry again."
@@ -48,7 +48,7 @@ test "the keys leave the draft alone while the help is open" {
 fn write_afresh(tab: BrowserTab) {
   tab.store(:local, "diary", `{"important":"boss"}`)
   tab.reload()
-  for _ in 0..4 { tab.press("1") }
+  press_whatever(tab)
 }
 
 // This doesn't go by the element's text, which may change.

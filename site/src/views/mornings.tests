@@ -1,6 +1,6 @@
 import test_tabs { BrowserTab, css, open_tab, wait }
 import ../playing {
-  begin, drift, drift_to_the_end, note_lines, reasons, say, say_whatever, warmths,
+  begin, drift, drift_to_the_end, give_up, go_back, note_lines, reasons, say, say_whatever, warmths,
 }
 import ../story/scene { Contact, Day }
 
@@ -56,7 +56,7 @@ test "going back from the ending asks first, and keeps the mark for having said 
   expect note_lines(tab) == [3, 2, 2, 2].map(points => "{points} points short")
   expect warmths(tab)[2] == "−10" and reasons(tab, "Jules").size == 6
 
-  for target in ["Go back", "Choose another sentence", "Give it up"] { tab.click(target) }
+  give_up(tab)
   expect tab.count(css(".told")) == 1
     and tab.texts(css(".choice:nth-child(3) .told")) == ["Said it"]
 }
@@ -77,16 +77,13 @@ test "each row goes back to just the morning that it shows" {
 }
 
 test "the ending's question is withdrawn when another tab changes the week" {
-  clicks: List<Text> = each(
-    ["Go back", "To Friday morning", "Unsend it all"],
-    ["Go back", "Choose another sentence", "Give it up"],
-  )
+  gives_up = each(false, true)
   tab = drifted_ending()
   other = open_tab("/")
   tab.click("Go back to Monday morning")
   wait(5s)
   expect tab.is_visible("Unsend it all")
-  for target in clicks { other.click(target) }
+  if gives_up { give_up(other) } else { go_back(other, :friday) }
   expect not tab.is_visible("Unsend it all")
 
   // Nor does it come back with the next week.

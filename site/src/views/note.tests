@@ -1,7 +1,7 @@
 import test_tabs { BrowserTab, css, open_tab, wait }
 import ../playing {
-  begin, compose, drift, go_back, messages_on, open_chat, preview_lines, resume_at_last_question,
-  save_on, say, say_whatever,
+  begin, compose, drift, go_back, messages_on, open_chat, press_whatever, preview_lines,
+  resume_at_last_question, save_on, say, say_whatever,
 }
 import ../rules/phrases { Phrase }
 import ../rules/players { play }
@@ -101,7 +101,7 @@ test "the note says when there's no way left, until the week is over" with test_
 test "going back from a lost Sunday brings back the advice to practice" with test_tabs {
   tab = drift(:mom, :sunday)
   expect tab.texts(css(".summary")) == [no_way_left]
-  for target in ["Go back", "To Saturday morning", "Unsend it all"] { tab.click(target) }
+  go_back(tab, :saturday)
   expect tab.texts(css(".summary")) == [practice("4 phrases")]
 }
 
@@ -137,7 +137,7 @@ test "a message can lose the week without moving the note's lines, but a draft c
     with test_tabs {
   tab = narrow_saturday()
   lines = tab.texts(css(".standing"))
-  for _ in 0..4 { tab.press("1") }
+  press_whatever(tab)
   expect tab.texts(css(".summary")) == [practice("3 phrases")]
   tab.click("Send")
   expect tab.texts(css(".standing")) == lines
@@ -177,7 +177,7 @@ test "a lost week is still lost at the big question and afterward, on a phone to
   expect tab.texts(css(".summary")) == [unsaid] and not tab.is_visible("Stuck?")
   expect tab.bounding_box(css(".summary")).width > 300.0
 
-  go_back(tab, "Saturday")
+  go_back(tab, :saturday)
   expect tab.texts(css(".summary")) == [practice("4 phrases")] and tab.is_visible("Stuck?")
 }
 

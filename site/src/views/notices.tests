@@ -2,7 +2,8 @@ import json
 import random { Rng }
 import test_tabs { BrowserTab, css, open_tab, role, wait }
 import ../playing {
-  bar, begin, compose, drift, go_back, note_lines, open_on, save_on, say_whatever,
+  bar, begin, compose, drift, give_up, go_back, note_lines, open_on, save_on, say_whatever,
+  tap_whatever,
 }
 import ../rules/diary { Diary }
 import ../rules/players { diary_of, play }
@@ -83,7 +84,7 @@ test "going back mends a save that was cut short, in every tab" {
   tab = open_on(forged_thursday())
   other = open_tab("/")
   expect notices(other) == [cut_short("Tuesday")]
-  for target in ["Go back", "To Tuesday morning", "Unsend it all"] { tab.click(target) }
+  go_back(tab, :tuesday)
   expect notices(tab) == [] and notices(other) == []
 }
 
@@ -119,7 +120,7 @@ test "in any window, a notice can be seen and covers no control" {
   tab.store(:local, "diary", forged_thursday(), is_heard: false)
   tab.click("Play for Jules")
   expect_in_the_clear(tab, 2)
-  for _ in 0..4 { tab.click(css(".suggestion:first-child")) }
+  tap_whatever(tab)
   tab.store(
     :local,
     "diary",
@@ -318,13 +319,13 @@ test "under an unreadable save, going back mends it, and giving up closes the we
   tab.store(:local, "diary", damaged)
 
   // This unsends nothing, so there's nothing to write.
-  go_back(tab, "Wednesday")
+  go_back(tab, :wednesday)
   expect tab.texts(css(".today")) == ["Wednesday"]
   expect saved(tab) == damaged and notices(tab) == [unreadable]
-  go_back(tab, "Tuesday")
+  go_back(tab, :tuesday)
   expect saved(tab) == save_on(play(:mom, :lazy, 0), :tuesday) and notices(tab) == []
 
   tab.store(:local, "diary", damaged)
-  for target in ["Go back", "Choose another sentence", "Give it up"] { other.click(target) }
+  give_up(other)
   expect tab.is_visible("Play for Mom") and notices(tab) == []
 }

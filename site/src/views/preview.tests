@@ -1,7 +1,7 @@
 import test_tabs { BrowserTab, css, wait }
 import ../playing {
-  begin, clear_draft, compose, drift, note_lines, open_chat, phrasebook, preview_lines, reasons,
-  resume_at_last_question, warmths,
+  begin, clear_draft, compose, drift, note_lines, open_chat, phrasebook, press_whatever,
+  preview_lines, reasons, resume_at_last_question, warmths,
 }
 import ../rules/players { play }
 
@@ -139,7 +139,7 @@ const warning = "After this, there'd be no way left to say it."
 
 // Taps the first suggestions, and returns what the preview has after its meaning and its tone.
 fn try_whatever(tab: BrowserTab) -> List<Text> {
-  for _ in 0..4 { tab.press("1") }
+  press_whatever(tab)
   preview_lines(tab)[3..]
 }
 
@@ -198,13 +198,13 @@ test "the preview arrives in a status that's already there, and leaves the focus
   tab = begin("Mom")
   status = css(".composer [role=status]")
   expect tab.count(status) == 1
-  for _ in 0..4 { tab.press("1") }
+  press_whatever(tab)
   expect tab.has_text(status, "Gordon will take this as a yes.") and tab.is_focused("Send")
 }
 
 test "the preview goes when the draft does" {
   tab = begin("Mom")
-  for _ in 0..4 { tab.press("1") }
+  press_whatever(tab)
   expect preview_lines(tab).size == 3
   open_chat(tab, "Jules")
   expect preview_lines(tab) == []
@@ -251,7 +251,7 @@ test "the tallest preview, which has the warning, is also in view whenever Send 
   (width, height) = each((320, 480), (360, 680), (844, 390))
   tab = drift(:mom, :saturday, sent: 1)
   tab.resize(width, height)
-  for _ in 0..3 { tab.press("1") }
+  press_whatever(tab, phrases: 3)
   expect_beside_send(tab, height)
   expect tab.is_visible(warning)
 }

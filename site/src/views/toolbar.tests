@@ -1,5 +1,8 @@
 import test_tabs { css, open_tab, role, wait }
-import ../playing { begin, compose, drift_through_day, last_bubble, say_whatever }
+import ../playing {
+  ask_to_give_up, ask_to_go_back, begin, compose, drift_through_day, give_up, last_bubble,
+  say_whatever,
+}
 
 with test_tabs
 
@@ -23,39 +26,31 @@ test "going back to a morning unsends what came after, even while a reply is bei
 test "giving up the week has to be confirmed" {
   tab = begin("Gordon")
   say_whatever(tab)
-  tab.click("Go back")
-  tab.click("Choose another sentence")
+  ask_to_give_up(tab)
   tab.press("escape")
   expect tab.count(css(".unanswered")) == 2
 
-  tab.click("Go back")
-  tab.click("Choose another sentence")
-  tab.click("Give it up")
+  give_up(tab)
   tab.click("Play for Mom")
   expect tab.count(css(".unanswered")) == 3
 }
 
 test "a question about one week can't unsend the next, which was begun in another tab" {
-  (choice, accept) =
-    each(("To Monday morning", "Unsend it all"), ("Choose another sentence", "Give it up"))
+  (gives_up, accept) = each((false, "Unsend it all"), (true, "Give it up"))
   tab = begin("Gordon")
   say_whatever(tab)
   other = open_tab("/")
-  tab.click("Go back")
-  tab.click(choice)
+  if gives_up { ask_to_give_up(tab) } else { ask_to_go_back(tab, :monday) }
   expect tab.is_visible(accept)
 
-  other.click("Go back")
-  other.click("Choose another sentence")
-  other.click("Give it up")
+  give_up(other)
   other.click("Play for Mom")
   drift_through_day(other)
   expect not tab.is_visible(accept)
   expect tab.texts(css(".today")) == ["Tuesday"]
 
   // It can still be asked afresh.
-  tab.click("Go back")
-  tab.click(choice)
+  if gives_up { ask_to_give_up(tab) } else { ask_to_go_back(tab, :monday) }
   tab.click(accept)
   expect other.texts(css(".today")) != ["Tuesday"]
 }
@@ -63,8 +58,7 @@ test "a question about one week can't unsend the next, which was begun in anothe
 test "a question about going back is withdrawn when another tab plays on" {
   tab = begin("Gordon")
   other = open_tab("/")
-  tab.click("Go back")
-  tab.click("To Monday morning")
+  ask_to_go_back(tab, :monday)
   wait(5s)
   expect tab.is_visible("Unsend it all")
   say_whatever(other)
