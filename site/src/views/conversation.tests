@@ -1,5 +1,6 @@
 import random
 import test_tabs { BrowserTab, css, open_blank_tab, open_tab, role, wait }
+import ../narrow_weekend
 import ../playing {
   bar, begin, compose, drift, go_back, note_lines, open_chat, open_on, phrasebook, press_whatever,
   preview_lines, reusable, reuse, save_on, say, say_whatever, warmths,
@@ -140,13 +141,7 @@ test "a reused draft is dropped on a reload, and when another tab changes the we
 }
 
 test "a reused message gets the warning, if it would leave no way to say it" {
-  tab = drift(:sweetheart, :saturday)
-  say(tab, "Sorry,|I'd hate to|promise anything|and I miss you.")
-  tab.click("Answer Mom")
-  say_whatever(tab)
-  tab.click("Answer Jules")
-  say(tab, "Sorry,|I don't deserve|this|and I mean it.")
-  tab.click("Sleep until Sunday")
+  tab = narrow_weekend.until_sunday()
   reuse(tab, "Sorry, I'm probably just tired, please don't hate me.")
   expect preview_lines(tab) == [
     "Jules will take this as a dodge.",

@@ -1,32 +1,18 @@
 import test_tabs { BrowserTab, css, open_tab, wait }
+import ../narrow_weekend
 import ../playing {
-  begin, drift, drift_to_the_end, give_up, go_back, note_lines, reasons, say, say_whatever, warmths,
+  begin, drift_to_the_end, give_up, go_back, note_lines, reasons, say_whatever, warmths,
 }
 import ../story/scene { Contact, Day }
 
 with test_tabs
-
-// A week for Jules that drifts until Saturday, and is only just saved.
-fn narrow_ending() -> BrowserTab {
-  tab = drift(:sweetheart, :saturday)
-  say(tab, "Sorry,|I'd hate to|promise anything|and I miss you.")
-  tab.click("Answer Mom")
-  say_whatever(tab)
-  tab.click("Answer Jules")
-  say(tab, "Sorry,|I don't deserve|this|and I mean it.")
-  tab.click("Sleep until Sunday")
-  say(tab, "Sorry,|I'm probably|okay|and I mean it.")
-  say(tab, "Sorry,|I love|you|and I mean it.")
-  tab.click("Put the phone down")
-  tab
-}
 
 fn column(tab: BrowserTab, number: Int) -> List<Text> {
   tab.texts(css(".mornings tbody tr > :nth-child({number})"))
 }
 
 test "the ending has the note and the warmths of each morning" {
-  tab = narrow_ending()
+  tab = narrow_weekend.until_the_ending()
   expect tab.texts(css(".mornings thead th"))[..8]
     == ["Morning", "“Hey you,”", "“I love”", "“you”", "“and I mean it.”", "Gordon", "Mom", "Jules"]
   columns = List.filled_by(8, at => column(tab, at + 1))
@@ -42,7 +28,7 @@ test "the ending has the note and the warmths of each morning" {
 }
 
 test "going back from the ending asks first, and keeps the mark for having said it" {
-  tab = narrow_ending()
+  tab = narrow_weekend.until_the_ending()
   save = tab.stored(:local, "diary")
   tab.click("Go back to Saturday morning")
   expect tab.is_visible("Go back to Saturday morning?")

@@ -1,4 +1,5 @@
 import test_tabs { BrowserTab, css, open_tab, wait }
+import ../narrow_weekend
 import ../playing {
   begin, compose, drift, go_back, messages_on, open_chat, press_whatever, preview_lines,
   resume_at_last_question, save_on, say, say_whatever,
@@ -105,37 +106,28 @@ test "going back from a lost Sunday brings back the advice to practice" with tes
   expect tab.texts(css(".summary")) == [practice("4 phrases")]
 }
 
-// Two messages are left, and few of the ways to send them are any good.
-fn narrow_saturday() -> BrowserTab {
-  tab = drift(:sweetheart, :saturday)
-  say(tab, "Sorry,|I'd hate to|promise anything|and I miss you.")
-  tab.click("Answer Mom")
-  say_whatever(tab)
-  tab.click("Answer Jules")
+test "the note doesn't give up while there's a way, even one that loses ground" with test_tabs {
+  tab = narrow_weekend.until_saturdays_last()
   expect tab.texts(css(".standing"))
     == ["3 points short", "1 point short", "1 point short", "ready"]
   expect tab.texts(css(".summary")) == [practice("3 phrases")]
-  tab
-}
 
-test "the note doesn't give up while there's a way, even one that loses ground" with test_tabs {
-  tab = narrow_saturday()
-  say(tab, "Sorry,|I don't deserve|this|and I mean it.")
+  say(tab, narrow_weekend.to_jules)
   expect tab.texts(css(".standing"))
     == ["3 points short", "1 point short", "2 points short", "ready"]
   expect tab.texts(css(".summary")) == [practice("3 phrases")]
 
   tab.click("Sleep until Sunday")
-  say(tab, "Sorry,|I'm probably|okay|and I mean it.")
+  say(tab, narrow_weekend.small_talk)
   expect tab.texts(css(".standing")) == ["3 points short", "ready", "ready", "ready"]
-  say(tab, "Sorry,|I love|you|and I mean it.")
+  say(tab, narrow_weekend.big_answer)
   tab.click("Put the phone down")
   expect tab.texts(css("h1")) == ["You said it, more or less."]
 }
 
 test "a message can lose the week without moving the note's lines, but a draft can't"
     with test_tabs {
-  tab = narrow_saturday()
+  tab = narrow_weekend.until_saturdays_last()
   lines = tab.texts(css(".standing"))
   press_whatever(tab)
   expect tab.texts(css(".summary")) == [practice("3 phrases")]
@@ -185,9 +177,9 @@ test "a missing opener doesn't lose the week, though it's too late for the tip" 
   tab = drift(:sweetheart, :saturday, sent: 1)
   say(tab, "Don't be mad, but|I admit|being scared|sorry again.")
   tab.click("Answer Jules")
-  say(tab, "Sorry,|I don't deserve|this|and I mean it.")
+  say(tab, narrow_weekend.to_jules)
   tab.click("Sleep until Sunday")
-  compose(tab, "Sorry,|I'm probably|okay|and I mean it.")
+  compose(tab, narrow_weekend.small_talk)
   expect tab.is_visible("Stuck?")
   tab.click("Send")
   expect tab.is_visible("Jules is typing…") and not tab.is_visible("Stuck?")
@@ -196,7 +188,7 @@ test "a missing opener doesn't lose the week, though it's too late for the tip" 
   expect tab.texts(css(".standing")) == ["3 points short", "ready", "ready", "ready"]
   expect tab.texts(css(".summary"))
     == ["It's time, and you're missing 1 phrase. Get as close as you can."]
-  say(tab, "Sorry,|I love|you|and I mean it.")
+  say(tab, narrow_weekend.big_answer)
   expect tab.texts(css(".summary")) == ["It's been said, one way or another."]
   expect not tab.is_visible("Stuck?")
 }

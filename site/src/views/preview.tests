@@ -1,4 +1,5 @@
 import test_tabs { BrowserTab, css, wait }
+import ../narrow_weekend
 import ../playing {
   begin, clear_draft, compose, drift, note_lines, open_chat, phrasebook, press_whatever,
   preview_lines, reasons, resume_at_last_question, warmths,
@@ -164,7 +165,7 @@ test "only the message that loses the week has the warning, and it can still be 
 
 test "the warnings lead the way through a narrow weekend" {
   tab = drift(:sweetheart, :saturday)
-  compose(tab, "Sorry,|I'd hate to|promise anything|and I miss you.")
+  compose(tab, narrow_weekend.to_gordon)
   expect preview_lines(tab)[3..] == []
   send_and_go_on(tab)
   expect try_whatever(tab) == []
@@ -172,13 +173,13 @@ test "the warnings lead the way through a narrow weekend" {
 
   expect try_whatever(tab) == [warning]
   clear_draft(tab)
-  compose(tab, "Sorry,|I don't deserve|this|and I mean it.")
+  compose(tab, narrow_weekend.to_jules)
   expect preview_lines(tab)[3..] == []
   send_and_go_on(tab)
 
   expect try_whatever(tab) == [warning]
   clear_draft(tab)
-  compose(tab, "Sorry,|I'm probably|okay|and I mean it.")
+  compose(tab, narrow_weekend.small_talk)
   expect preview_lines(tab)[3..] == []
   expect note_lines(tab)
     == ["3 points short", "1 point short > ready", "2 points short > ready", "ready"]
@@ -187,7 +188,7 @@ test "the warnings lead the way through a narrow weekend" {
   expect try_whatever(tab) == ["This doesn't say it."]
   expect note_lines(tab) == ["3 points short", "ready", "ready", "ready"]
   clear_draft(tab)
-  compose(tab, "Sorry,|I love|you|and I mean it.")
+  compose(tab, narrow_weekend.big_answer)
   expect preview_lines(tab)[2..]
     == ["Warmth from −10 to −10 or −9, Cold.", "This says it, more or less."]
   send_and_go_on(tab)

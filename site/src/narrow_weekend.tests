@@ -1,0 +1,33 @@
+// A week for Jules that drifts until Saturday, and is only just saved. Mom gets the first
+// suggestions, and few ways of sending the two messages after hers are any good.
+import test_tabs { BrowserTab }
+import ./playing { drift, say, say_whatever }
+
+pub const to_gordon = "Sorry,|I'd hate to|promise anything|and I miss you."
+pub const to_jules = "Sorry,|I don't deserve|this|and I mean it."
+pub const small_talk = "Sorry,|I'm probably|okay|and I mean it."
+pub const big_answer = "Sorry,|I love|you|and I mean it."
+
+pub fn until_saturdays_last() -> BrowserTab {
+  tab = drift(:sweetheart, :saturday)
+  say(tab, to_gordon)
+  tab.click("Answer Mom")
+  say_whatever(tab)
+  tab.click("Answer Jules")
+  tab
+}
+
+pub fn until_sunday() -> BrowserTab {
+  tab = until_saturdays_last()
+  say(tab, to_jules)
+  tab.click("Sleep until Sunday")
+  tab
+}
+
+pub fn until_the_ending() -> BrowserTab {
+  tab = until_sunday()
+  say(tab, small_talk)
+  say(tab, big_answer)
+  tab.click("Put the phone down")
+  tab
+}
