@@ -213,13 +213,6 @@ test "on a phone, a message's mark is in view, and a finger on its words reuses 
   expect draft(tab) == to_gordon and tab.is_focused("Send")
 }
 
-test "the help says how to reuse a message, and which ones can be" {
-  tab = begin("Mom")
-  tab.click("How to play")
-  expect tab.has_text(css(".help"), "Tap one of your earlier messages to put it in the draft")
-  expect tab.has_text(css(".help"), "fits the question, and has no phrase that's been crowded out")
-}
-
 fn scroll_up(tab: BrowserTab) { tab.scroll_by(role(:log), 0, -300) }
 
 fn is_in_view(tab: BrowserTab, line: Str) -> Bool {

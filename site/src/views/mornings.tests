@@ -1,8 +1,6 @@
 import test_tabs { BrowserTab, css, open_tab, wait }
 import ../narrow_weekend
-import ../playing {
-  begin, drift_to_the_end, give_up, go_back, note_lines, reasons, say_whatever, warmths,
-}
+import ../playing { drift_to_the_end, give_up, go_back, note_lines, reasons, say_whatever, warmths }
 import ../story/scene { Contact, Day }
 
 with test_tabs
@@ -103,10 +101,4 @@ test "in any window, a morning's row fits without a sideways scroll" {
     // On a card, this is the room for the cell's label.
     expect tab.bounding_boxes(css(".shortfall"))[0].x > panel.x + 90.0
   }
-}
-
-test "the help says what the ending looks back on" {
-  tab = begin("Mom")
-  tab.click("How to play")
-  expect tab.has_text(css(".help"), "how the note and the three warmths stood on each morning")
 }

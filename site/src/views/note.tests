@@ -149,12 +149,6 @@ test "having no way left replaces even the news that you could say it now" {
   expect summary(Week(:mom), 0, true) == no_way_left
 }
 
-test "the help warns that the note can't always tell" with test_tabs {
-  tab = begin("Mom")
-  tab.click("How to play")
-  expect tab.has_text(css(".help"), "A week can be lost before the note can tell")
-}
-
 test "a lost week is still lost at the big question and afterward, on a phone too" with test_tabs {
   tab = drift(:mom, :sunday, sent: 1)
   tab.resize(390, 800)

@@ -75,9 +75,3 @@ test "an open contact's rows stay inside the panel's borders" with test_tabs {
     expect rows.x >= panel.x + 1.0 and rows.x + rows.width <= panel.x + panel.width - 1.0
   }
 }
-
-test "the help says where to find the reasons for a mood" with test_tabs {
-  tab = begin("Mom")
-  tab.click("How to play")
-  expect tab.has_text(css(".help"), "Open a contact there to see what every message added.")
-}

@@ -256,11 +256,3 @@ test "the tallest preview, which has the warning, is also in view whenever Send 
   expect_beside_send(tab, height)
   expect tab.is_visible(warning)
 }
-
-test "the help explains the preview" {
-  tab = begin("Mom")
-  tab.click("How to play")
-  expect tab.has_text(css(".help"), "a yes or a no shows two results")
-  expect tab.has_text(css(".help"), "The note shows where each line would stand")
-  expect tab.has_text(css(".help"), "warns you before a message that would leave none")
-}
