@@ -13,6 +13,8 @@ pub fn begin(name: Str) -> BrowserTab {
 
 pub fn bar(tab: BrowserTab) -> List<Text> { tab.texts(css(".suggestion")) }
 
+pub fn draft(tab: BrowserTab) -> Text { tab.texts(css(".draft")).join("") }
+
 pub fn last_bubble(tab: BrowserTab) -> Text { tab.texts(css(".bubble .content")).last() else "" }
 
 pub fn open_chat(tab: BrowserTab, name: Str) { tab.click(css("[role=tab]", text: name)) }

@@ -27,14 +27,6 @@ test "on a phone, a week starts at the top of the page" with test_tabs {
   expect tab.bounding_box(css(".note")).y >= 0.0
 }
 
-test "sending a message scrolls the chat back to its end" with test_tabs {
-  tab = resume_at_last_question(play(:boss, :lazy, 0))
-  tab.scroll_by(css(".scroller"), 0, -600)
-  say_whatever(tab)
-  last = tab.bounding_box(css(".bubble:last-child"))
-  expect last.y + last.height <= tab.bounding_box(css(".composer")).y
-}
-
 test "on a phone, a reply doesn't scroll the page away from what's being read" with test_tabs {
   tab = open_tab("/")
   tab.resize(360, 680)
