@@ -1,8 +1,7 @@
-import test_tabs { css, open_tab, role, wait }
+import test_tabs { css, role, wait }
 import ./playing {
-  bar, begin, compose, drift_through_day, last_bubble, open_chat, save_on, say, say_whatever,
+  bar, begin, compose, drift_through_day, last_bubble, open_chat, say, say_whatever,
 }
-import ./rules/players { play }
 
 with test_tabs
 
@@ -94,55 +93,8 @@ test "a day ends once everyone is answered, and a reload keeps the week" {
   expect tab.has_text(css("[role=tab][aria-selected=true]"), "Mom")
 }
 
-test "two tabs can't both answer the same question" {
-  tab = begin("Gordon")
-  other = open_tab("/")
-  compose(other, "Sorry,|I'll|circle back|please don't hate me.")
-  say(tab, "Sorry,|I'll|do it|kind regards.")
-  expect other.is_disabled("Send")
-  open_chat(other, "Gordon")
-  expect other.texts(css(".mine .content")) == tab.texts(css(".mine .content"))
-  expect tab.count(css(".mine")) == 2
-}
-
-// A browser tells a tab nothing while it's frozen, or kept for the Back button.
-test "a tab that missed the start of a week shows that week, and doesn't begin another over it" {
-  tab = open_tab("/")
-  tab.store(:local, "diary", save_on(play(:mom, :tactful, 0), :thursday), is_heard: false)
-  tab.click("Play for Gordon")
-  expect tab.texts(css(".today")) == ["Thursday"]
-  expect tab.texts(css(".note h2")) == ["On Sunday, tell Mom:"]
-}
-
-test "Monday's draft isn't sent as Saturday's answer by a tab that missed the days between" {
-  tab = begin("Gordon")
-  compose(tab, "Sorry,|I should|have offered|sorry again.")
-  tab.store(:local, "diary", save_on(play(:boss, :lazy, 0), :saturday), is_heard: false)
-  tab.click("Send")
-  expect tab.texts(css(".today")) == ["Saturday"] and tab.count(css(".unanswered")) == 3
-  expect tab.texts(css(".draft")) == ["Tap a suggestion"]
-
-  // Now that it has caught up, it can play on.
-  say_whatever(tab)
-  expect tab.count(css(".unanswered")) == 2
-}
-
 test "random clicks, keys and reloads never break the page" {
   set_time_limit(2m)
   tab = begin(each("Gordon", "Mom", "Jules"))
   tab.run_random_steps(80)
-}
-
-test "a week goes on when the device is full, and is saved once there's room" {
-  tab = begin("Gordon")
-  tab.set_storage_full(true)
-  say_whatever(tab)
-  expect tab.is_visible("Your changes couldn't be saved on this device.")
-  expect tab.count(css(".unanswered")) == 2
-
-  tab.set_storage_full(false)
-  tab.click("Answer Mom")
-  say_whatever(tab)
-  tab.reload()
-  expect tab.count(css(".unanswered")) == 1
 }

@@ -1,10 +1,9 @@
 // Plays the page beside a plain model, which only knows the grammar, the script and what each
-// contact likes, and tries every control against a save that the tab hasn't seen.
+// contact likes.
 import random
 import test_tabs { BrowserTab, css, open_tab, wait }
 import ./playing {
-  bar, begin, count_tab_stops, go_back, open_chat, open_on, preview_lines, reasons, reusable,
-  save_on, warmths,
+  bar, begin, go_back, open_chat, open_on, preview_lines, reasons, reusable, save_on, warmths,
 }
 import ./rules/grammar
 import ./rules/phrases { Habit }
@@ -346,54 +345,4 @@ test "a week in which a message is reused whenever one can be matches the plain 
   expect reused >= 3
   expect_same(tab, model, important)
   expect_same_looking_back(tab, model)
-}
-
-// Each screen from which the save can be changed: the day, how many of its messages have been sent,
-// and what's then clicked. The welcome screen has no week, so its day is just the other tab's.
-table Screen   | day: Day | sent: Int | clicks: List<Text> {
-  welcome      | :tuesday | 1         | []
-  whole_draft  | :monday  | 0         | List.filled(4, css(".suggestion:first-child"))
-  bedtime      | :monday  | 3         | []
-  going_back   | :tuesday | 1         | ["Go back", "To Monday morning"]
-  giving_up    | :tuesday | 1         | ["Go back", "Choose another sentence"]
-  ending       | :sunday  | 2         | ["Put the phone down"]
-  looking_back | :sunday  | 2         | ["Put the phone down", "Go back to Friday morning"]
-}
-
-fn go_to(tab: BrowserTab, screen: Screen, week: Week) {
-  tab.store(
-    :local,
-    "diary",
-    if screen == :welcome { none } else { save_on(week, screen.day, sent: screen.sent) },
-  )
-  tab.reload()
-  for target in screen.clicks { tab.click(target) }
-  wait(1s)
-}
-
-test "no control on any screen changes a week that its tab hasn't shown" with test_tabs {
-  set_time_limit(2m)
-  screen = each(Screen.all)
-  week = play(:boss, :lazy, 0)
-
-  // This is another week at the same point, so it would take the same moves.
-  missed = save_on(play(:mom, :lazy, 0), screen.day, sent: screen.sent)
-  tab = open_tab("/")
-  go_to(tab, screen, week)
-
-  var has_caught_up = false
-  for stop in 0..count_tab_stops(tab) {
-    go_to(tab, screen, week)
-    tab.store(:local, "diary", missed, is_heard: false)
-    for _ in 0..stop { tab.press("tab") }
-    tab.press("enter")
-    expect tab.stored(:local, "diary") == missed
-
-    // Whichever control it was, the player is told why they're looking at another week.
-    is_caught_up = tab.texts(css(".note h2")) == ["On Sunday, tell Mom:"]
-    expect tab.has_text(css("body"), "so that didn't go through") == is_caught_up
-    if is_caught_up { has_caught_up = true }
-  }
-
-  expect has_caught_up
 }

@@ -1,92 +1,10 @@
-import json
-import random { Rng }
-import test_tabs { BrowserTab, css, open_tab, role, wait }
-import ../playing {
-  bar, begin, compose, drift, give_up, go_back, note_lines, open_on, save_on, say_whatever,
-  tap_whatever,
-}
-import ../rules/diary { Diary }
+// How a notice is shown. Which ones show is tested in saving.tests and stale_tabs.tests.
+import test_tabs { BrowserTab, css, role }
+import ../playing { begin, open_on, tap_whatever }
 import ../rules/players { diary_of, play }
-import ../story/scene { Day }
+import ../saves { Save, cut_short, forged_thursday, moves_in_a_week, notices }
 
 with test_tabs
-
-const unreadable = "Your saved game couldn't be read. Starting a week will replace it."
-const behind = "The week changed in another tab, so that didn't go through."
-
-fn cut_short(day: Str) -> Text {
-  "Part of your saved week couldn't be used, so it picks up on {day}."
-}
-
-fn notices(tab: BrowserTab) -> List<Text> { tab.texts(role(:alert)) }
-
-fn thursday() -> Text { save_on(play(:mom, :lazy, 0), :thursday) }
-
-// Tuesday's message to Gordon becomes one that wasn't suggested.
-fn forged_thursday() -> Text {
-  thursday()
-    .replace(`["boss",["sorry","i_dont_deserve","your_patience"`, `["boss",["sorry","i_love","you"`)
-}
-
-test "a save that can't be read is reported, and kept until a week is begun" {
-  tab = open_on("oops")
-  expect notices(tab) == [unreadable]
-  tab.reload()
-  expect notices(tab) == [unreadable] and tab.stored(:local, "diary") == "oops"
-  tab.click("Play for Mom")
-  expect tab.texts(css(".today")) == ["Monday"] and notices(tab) == []
-}
-
-test "a save that's cut short is reported, and kept until the next message" {
-  tab = open_on(forged_thursday())
-  expect tab.texts(css(".today")) == ["Tuesday"] and tab.count(css(".unanswered")) == 3
-  expect notices(tab) == [cut_short("Tuesday")]
-  tab.reload()
-  expect notices(tab) == [cut_short("Tuesday")]
-  expect tab.stored(:local, "diary") == forged_thursday()
-
-  say_whatever(tab)
-  expect notices(tab) == []
-  tab.reload()
-  expect notices(tab) == []
-}
-
-test "a tab that was behind says so, until the next message" {
-  tab = open_tab("/")
-  tab.store(:local, "diary", thursday(), is_heard: false)
-  tab.click("Play for Gordon")
-  expect tab.texts(css(".today")) == ["Thursday"] and notices(tab) == [behind]
-  expect tab.stored(:local, "diary") == thursday()
-  say_whatever(tab)
-  expect notices(tab) == []
-}
-
-test "a message that's refused because the save has gone doesn't write a new one" {
-  tab = begin("Gordon")
-  compose(tab, "Sorry,|I'll|do it|kind regards.")
-  tab.store(:local, "diary", none, is_heard: false)
-  tab.click("Send")
-  expect tab.stored(:local, "diary") is none
-  expect tab.is_visible("Play for Mom") and notices(tab) == [behind]
-}
-
-test "a tab that was behind a broken save says both, and a reload leaves just the one" {
-  tab = open_tab("/")
-  tab.store(:local, "diary", forged_thursday(), is_heard: false)
-  tab.click("Play for Gordon")
-  wait(1m)
-  expect notices(tab) == [cut_short("Tuesday"), behind]
-  tab.reload()
-  expect notices(tab) == [cut_short("Tuesday")]
-}
-
-test "going back mends a save that was cut short, in every tab" {
-  tab = open_on(forged_thursday())
-  other = open_tab("/")
-  expect notices(other) == [cut_short("Tuesday")]
-  go_back(tab, :tuesday)
-  expect notices(tab) == [] and notices(other) == []
-}
 
 test "a notice leaves the focus where it is, and the keys still work with nothing focused" {
   tab = begin("Gordon")
@@ -132,200 +50,4 @@ test "in any window, a notice can be seen and covers no control" {
   tab.click("Put the phone down")
   tab.scroll_by(css("h1"), 0, -2000)
   expect_in_the_clear(tab, 2)
-}
-
-// A save counts in moves. A day has three messages and a sleep, and Sunday has just two messages.
-const moves_in_a_day = 4
-const moves_in_a_week = 6 * moves_in_a_day + 2
-
-fn day_after(moves: Int) -> Day { Day.all[Int(Day.monday) + moves / moves_in_a_day] }
-
-fn is_bedtime(moves: Int) -> Bool { day_after(moves + 1) != day_after(moves) }
-
-// Saves of a week of drifting for Mom. A `broken` one has a bad move after that many good ones, and
-// a `nameless` one has moves but doesn't say whom they're for.
-type Moves = Int where 0 <= it <= moves_in_a_week
-type Save = missing | garbled | nameless | sound(Moves) | broken(Moves)
-
-fn Save.text(self, drifted: Diary) -> Text? {
-  match self {
-    :missing => none
-    :garbled => Text("oops")
-    :nameless => json.encode(Diary { moves: drifted.moves })
-    :sound(moves) => json.encode(Diary { ..drifted, moves: drifted.moves[..moves] })
-    :broken(good) => {
-      var moves = drifted.moves
-      moves.insert(good, :send(:boss, [:sorry, :i_love, :you, :sorry_again]))
-      json.encode(Diary { ..drifted, moves })
-    }
-  }
-}
-
-fn Save.notices(self) -> List<Text> {
-  match self {
-    :missing | :sound(_) => []
-    :garbled | :nameless => [unreadable]
-    :broken(good) => [cut_short(day_after(good).title)]
-  }
-}
-
-test "wherever a save breaks off, the notice names the day that's shown" {
-  drifted = diary_of(play(:mom, :lazy, 0))
-  tab = open_tab("/")
-  for good in 0..=moves_in_a_week {
-    for save in [Save.sound(good), Save.broken(good)] {
-      tab.store(:local, "diary", save.text(drifted))
-      expect tab.texts(css(".today")) == [day_after(good).title]
-      expect notices(tab) == save.notices()
-    }
-  }
-
-  tab.click("Put the phone down")
-  expect notices(tab) == [cut_short("Sunday")]
-}
-
-// A plain model of one tab: the save that it last saw, and how many moves it's showing.
-data Model { stored: Save, seen: Save, shown: Int?, is_behind: Bool = false }
-
-// A tab goes on with the week that it has, if the save becomes unreadable under it.
-fn Model.catch_up(edit self) {
-  if @stored != @seen { @is_behind = false }
-  @seen = @stored
-  match @stored {
-    :missing => @shown = none
-    :sound(moves) | :broken(moves) => @shown = moves
-    :garbled | :nameless => {}
-  }
-}
-
-fn make_next_move(tab: BrowserTab, shown: Int?) {
-  moves = shown else return tab.click("Play for Mom")
-  if bar(tab).is_empty() { tab.click(css(".next")) }
-  if not is_bedtime(moves) { say_whatever(tab) }
-}
-
-type Step = heard(Save) | missed(Save) | reload | move
-
-fn draw_step(edit rng: Rng) -> Step {
-  moves = Moves(rng.below(moves_in_a_week + 1))
-  save = [Save.missing, :garbled, :nameless, :sound(moves), :broken(moves)][rng.below(5)]
-  [Step.heard(save), :missed(save), :missed(save), :reload, :move, :move][rng.below(6)]
-}
-
-test "whatever happens to the save, the notices are true of it, and only a move changes it" {
-  set_time_limit(2m)
-  var rng = random.new(u64(each(0..8)))
-  drifted = diary_of(play(:mom, :lazy, 0))
-  tab = open_tab("/")
-  var model = Model { stored: :missing, seen: :missing, shown: none }
-  for _ in 0..50 {
-    step = draw_step(edit rng)
-    match step {
-      :heard(save) | :missed(save) => {
-        if save == model.stored { continue }
-        tab.store(:local, "diary", save.text(drifted), is_heard: step is :heard(_))
-        model.stored = save
-        if step is :heard(_) { model.catch_up() }
-      }
-      :reload => {
-        tab.reload()
-        model = Model { stored: model.stored, seen: model.stored, shown: none }
-        model.catch_up()
-      }
-      :move => {
-        shown = copy model.shown
-        next = Moves.of(shown.map(moves => moves + 1) else 0) else continue
-        make_next_move(tab, shown)
-        model.catch_up()
-        model.is_behind = model.shown != shown
-        if not model.is_behind {
-          model = Model { stored: :sound(next), seen: :sound(next), shown: next }
-        }
-      }
-    }
-
-    expect notices(tab) == model.seen.notices() + if model.is_behind { [behind] } else { [] }
-    expect tab.stored(:local, "diary") == model.stored.text(drifted)
-  }
-}
-
-test "Wednesday stays when the save loses whom it's for, and its next message mends the save" {
-  tab = drift(:mom, :wednesday)
-  nameless = saved(tab).replace(`"important":"mom",`, each(`"important":null,`, ""))
-  tab.store(:local, "diary", nameless)
-  expect tab.texts(css(".today")) == ["Wednesday"] and notices(tab) == [unreadable]
-  expect saved(tab) == nameless
-
-  say_whatever(tab)
-  expect notices(tab) == []
-  tab.reload()
-  expect tab.texts(css(".today")) == ["Wednesday"]
-  expect saved(tab) == save_on(play(:mom, :lazy, 0), :wednesday, sent: 1)
-  expect note_lines(tab) == [4, 4, 2, 2].map(points => "{points} points short")
-}
-
-fn saved(tab: BrowserTab) -> Text { tab.stored(:local, "diary") else panic("nothing is saved") }
-
-// Each field is kept, left out or given a wrong value, and the text may then be cut off.
-fn draw_damage(edit rng: Rng, diary: Diary) -> Text {
-  wrong = ["null", "7", `"nobody"`, "[7]", `{}`]
-  var fields = List<Text>()
-  for (name, value) in [
-    ("important", json.encode(diary.important)),
-    ("moves", json.encode(diary.moves)),
-    ("told", json.encode(diary.told)),
-  ] {
-    match rng.below(5) {
-      0 => {}
-      1 => fields.push("\"{name}\":{wrong[rng.below(wrong.size)]}")
-      else => fields.push("\"{name}\":{value}")
-    }
-  }
-
-  text = "\{{fields.join(",")}}"
-  if rng.below(6) == 0 { text.first_bytes(rng.below(text.size)) } else { text }
-}
-
-test "no save that's reported as unreadable changes the screen, or costs the week or its marks" {
-  set_time_limit(2m)
-  var rng = random.new(u64(each(0..4))), tried = 0
-  drifted = diary_of(play(:mom, :lazy, 0))
-  tab = open_tab("/")
-  for _ in 0..12 {
-    moves = 1 + rng.below(moves_in_a_week - 1)
-    diary = Diary { important: :mom, moves: drifted.moves[..moves], told: [:boss] }
-    tab.store(:local, "diary", json.encode(diary))
-    tab.press("1")
-    desk = tab.texts(css(".desk"))
-    damaged = draw_damage(edit rng, diary)
-    tab.store(:local, "diary", damaged)
-    if notices(tab) != [unreadable] { continue }
-
-    tried += 1
-    expect tab.texts(css(".desk")) == desk and saved(tab) == damaged
-    tab.press("backspace")
-    make_next_move(tab, moves)
-    expect notices(tab) == []
-    expect saved(tab) == json.encode(Diary { ..diary, moves: drifted.moves[..moves + 1] })
-  }
-
-  expect tried >= 4
-}
-
-test "under an unreadable save, going back mends it, and giving up closes the week in every tab" {
-  tab = drift(:mom, :wednesday)
-  other = open_tab("/")
-  damaged = each(Save.garbled, Save.nameless).text(diary_of(play(:mom, :lazy, 0)))
-  tab.store(:local, "diary", damaged)
-
-  // This unsends nothing, so there's nothing to write.
-  go_back(tab, :wednesday)
-  expect tab.texts(css(".today")) == ["Wednesday"]
-  expect saved(tab) == damaged and notices(tab) == [unreadable]
-  go_back(tab, :tuesday)
-  expect saved(tab) == save_on(play(:mom, :lazy, 0), :tuesday) and notices(tab) == []
-
-  tab.store(:local, "diary", damaged)
-  give_up(other)
-  expect tab.is_visible("Play for Mom") and notices(tab) == []
 }

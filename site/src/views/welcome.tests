@@ -12,11 +12,3 @@ test "the three sentences are offered, and the chosen one goes on the note" {
   tab.click("Play for Jules")
   expect tab.texts(css(".note h2")) == ["On Sunday, tell Jules:"]
 }
-
-test "a save that can't be read leads back to the first screen" {
-  tab = open_tab("/")
-  tab.store(:local, "diary", `{"important":"boss","moves":[{"send":["boss",["unheard_of"]]}]}`)
-  tab.reload()
-  tab.click("Play for Mom")
-  expect tab.texts(css(".today")) == ["Monday"]
-}
