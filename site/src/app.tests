@@ -1,9 +1,25 @@
 import test_tabs { css, role, wait }
 import ./playing {
-  bar, begin, compose, drift_through_day, last_bubble, open_chat, say, say_whatever,
+  bar, begin, compose, drift_through_day, last_bubble, note_lines, open_chat, preview_lines, say,
+  say_whatever,
 }
 
 with test_tabs
+
+test "the README's first message goes as it says" {
+  tab = begin("Mom")
+  expect note_lines(tab) == ["4 points short", "2 points short", "2 points short", "ready"]
+  compose(tab, "With respect,|I'll|do it|kind regards.")
+  expect preview_lines(tab) == [
+    "Gordon will take this as a yes.",
+    "Opener +1, ending +1.",
+    "Warmth from 2 to 4 or 5, Steady or Warm.",
+  ]
+
+  tab.click("Send")
+  expect tab.texts(css(".feeling"))[0] == "Warm 5"
+  expect note_lines(tab) == [6, 6, 2, 4].map(points => "{points} points short")
+}
 
 test "a message is built from four suggestions, and the reply comes a line at a time" {
   tab = begin("Gordon")

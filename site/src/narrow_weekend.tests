@@ -19,15 +19,25 @@ pub fn until_saturdays_last() -> BrowserTab {
 
 pub fn until_sunday() -> BrowserTab {
   tab = until_saturdays_last()
-  say(tab, to_jules)
-  tab.click("Sleep until Sunday")
+  finish_saturday(tab)
   tab
 }
 
 pub fn until_the_ending() -> BrowserTab {
-  tab = until_sunday()
+  tab = until_saturdays_last()
+  finish(tab)
+  tab
+}
+
+fn finish_saturday(tab: BrowserTab) {
+  say(tab, to_jules)
+  tab.click("Sleep until Sunday")
+}
+
+// Sends Jules's last three messages, and goes on to the ending.
+pub fn finish(tab: BrowserTab) {
+  finish_saturday(tab)
   say(tab, small_talk)
   say(tab, big_answer)
   tab.click("Put the phone down")
-  tab
 }

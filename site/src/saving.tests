@@ -42,6 +42,14 @@ test "a save that can't be read is reported, and kept until a week is begun" {
   expect tab.texts(css(".today")) == ["Monday"] and notices(tab) == []
 }
 
+test "a save for nobody keeps its marks, unless it has moves and so can't be read" {
+  tab = open_on(`{"important":null,"moves":[],"told":["boss"]}`)
+  expect tab.texts(css(".choice:first-child .told")) == ["Said it"] and notices(tab) == []
+  tab.store(:local, "diary", `{"important":null,"moves":["sleep"],"told":["boss"]}`)
+  tab.reload()
+  expect tab.count(css(".told")) == 0 and notices(tab) == [unreadable]
+}
+
 test "a save that's cut short is reported, and kept until the next message" {
   tab = open_on(forged_thursday())
   expect tab.texts(css(".today")) == ["Tuesday"] and tab.count(css(".unanswered")) == 3

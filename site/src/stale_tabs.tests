@@ -1,6 +1,6 @@
 // A tab only changes the week that it's showing, even if it has missed another tab's saves.
 import test_tabs { BrowserTab, css, open_tab, wait }
-import ./playing { begin, compose, count_tab_stops, open_chat, save_on, say, say_whatever }
+import ./playing { begin, compose, count_tab_stops, go_back, open_chat, save_on, say, say_whatever }
 import ./rules/players { play }
 import ./rules/week { Week }
 import ./saves { behind, cut_short, forged_thursday, notices, thursday }
@@ -49,6 +49,15 @@ test "a tab that was behind says so, until the next message" {
   expect tab.stored(:local, "diary") == thursday()
   say_whatever(tab)
   expect notices(tab) == []
+}
+
+test "going back clears that notice, even if it unsends nothing and so leaves the save as it was" {
+  tab = open_tab("/")
+  tab.store(:local, "diary", thursday(), is_heard: false)
+  tab.click("Play for Gordon")
+  expect notices(tab) == [behind]
+  go_back(tab, :thursday)
+  expect notices(tab) == [] and tab.stored(:local, "diary") == thursday()
 }
 
 test "a message that's refused because the save has gone doesn't write a new one" {

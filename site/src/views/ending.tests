@@ -1,5 +1,8 @@
 import test_tabs { css, wait }
-import ../playing { begin, last_bubble, open_chat, resume_at_last_question, say, say_whatever }
+import ../narrow_weekend
+import ../playing {
+  begin, drift, last_bubble, open_chat, resume_at_last_question, say, say_whatever,
+}
 import ../rules/players { play }
 
 with test_tabs
@@ -77,4 +80,24 @@ test "the epilogue is harsher when the week has put the contact off" {
   say_whatever(tab)
   tab.click("Put the phone down")
   expect tab.has_text(css(".epilogue"), "before the bench has gone cold")
+}
+
+test "one star of three is spoken as that, and copied with the week" {
+  tab = drift(:sweetheart, :saturday, sent: 1)
+  say(tab, "Don't be mad, but|I admit|being scared|sorry again.")
+  tab.click("Answer Jules")
+  narrow_weekend.finish(tab)
+  expect tab.texts(css(".stars li"))
+    == ["Said it", "Not earned: Word for word", "Not earned: No hard feelings"]
+
+  tab.click("Copy my week")
+  expect tab.is_visible("Copied. Paste it to a friend.")
+  expect tab.copied() == """
+    Suggested Replies Only ★☆☆
+    🟦🟦🟦🟦🟦🟦🟦
+    🟦🟦🟦🟦🟦🟦🟨
+    🟩🟦🟦🟦🟩🟨🟨
+    🟦🟦🟦🟦🟦🟨🟨
+    On Sunday I told Jules: “Sorry, I love you, and I mean it.”
+    """
 }

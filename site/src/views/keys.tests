@@ -1,5 +1,5 @@
 import test_tabs { BrowserTab, css, open_tab, wait }
-import ../playing { begin, count_tab_stops, last_bubble, press_whatever }
+import ../playing { begin, compose, count_tab_stops, draft, last_bubble, press_whatever }
 
 with test_tabs
 
@@ -31,6 +31,17 @@ test "typing letters writes nothing, and says why just once" {
   for key in ["n", "o"] { tab.press(key) }
   expect tab.count(css(".toast")) == 1
   expect tab.texts(css(".draft")) == ["Tap a suggestion"]
+}
+
+test "a browser's shortcut is left alone, and clicking the dead keyboard says why just once" {
+  tab = begin("Gordon")
+  compose(tab, "Sorry,")
+  tab.press("ctrl+b")
+  expect tab.count(css(".toast")) == 0
+
+  for _ in 0..2 { tab.click(css(".keyboard")) }
+  expect tab.count(css(".toast")) == 1 and draft(tab) == "Sorry,"
+  expect tab.is_visible("The keyboard is full of soup. Tap a suggestion, or press 1, 2 or 3.")
 }
 
 test "the keys leave the draft alone while the help is open" {

@@ -71,6 +71,17 @@ test "the tip is offered until the whole note is ready, or Sunday's first messag
   expect seen.has(3) and seen.has(4)
 }
 
+test "each sentence has its own tip" with test_tabs {
+  (name, start) = each(
+    ("Gordon", "“I'm not” is always on offer"),
+    ("Mom", "However a dodge begins"),
+    ("Jules", "Flirting helps the first phrase"),
+  )
+  tab = begin(name)
+  tab.click("Stuck?")
+  expect tab.texts(css(".note details"))[0].starts_with("Stuck? {start}")
+}
+
 test "what the tips say is always on offer really is" (said: List<Phrase>) {
   expect suggestions(said, :check_in, [:sorry]).has(:im_not)
   expect suggestions(said, :favor, [:sorry, :i_will, :circle_back])

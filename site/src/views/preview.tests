@@ -163,6 +163,22 @@ test "only the message that loses the week has the warning, and it can still be 
   expect try_whatever(tab) == ["This doesn't say it."]
 }
 
+test "Saturday's second message is warned whomever it's to, even if it moves no line of the note" {
+  tab = drift(:mom, :saturday)
+  open_chat(tab, "Jules")
+  compose(tab, "Sorry,|I don't deserve|your patience|please don't hate me.")
+  expect preview_lines(tab)[3..] == []
+  send_and_go_on(tab)
+
+  compose(tab, "Sorry,|I should|have offered|sorry again.")
+  expect preview_lines(tab)[0].starts_with("Gordon")
+  expect preview_lines(tab)[3..] == [warning] and tab.count(css(".shift")) == 0
+  tab.click("Send")
+  wait(5s)
+  expect tab.has_text(css(".summary"), "There's no way left")
+  expect tab.is_visible("Stuck?") and tab.is_visible("Answer Mom")
+}
+
 test "the warnings lead the way through a narrow weekend" {
   tab = drift(:sweetheart, :saturday)
   compose(tab, narrow_weekend.to_gordon)

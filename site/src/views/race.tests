@@ -27,3 +27,11 @@ test "the ranking says when nothing is crowded out, and when there's nothing to 
   compose(tab, "I remain|on track|kind regards.")
   expect tab.is_visible(css(".race .idle")) and tab.count(css(".race li")) == 0
 }
+
+test "a phrase's tooltip splits its score between its own uses and its habit" {
+  tab = begin("Mom")
+  expect tab.attribute(css(".on-bar li", showing: "Sorry,"), "title")
+    == "6 of its own, and 4 from its habit"
+  expect tab.attribute(css(".crowded-out li", showing: "Between us,"), "title")
+    == "0 of its own, and 1 from its habit"
+}
