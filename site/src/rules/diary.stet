@@ -2,6 +2,7 @@
 // edited by hand can't hold a message that the phone wouldn't have suggested.
 import json { Json }
 import ../story/scene { Contact, Day }
+import ../story/timetable { last_weeks_messages }
 import ./phrases { Phrase }
 import ./sunday
 import ./week { Message, Week }
@@ -111,7 +112,11 @@ pub fn Diary.is_whole(self) -> Bool {
 
 // The messages since Monday morning, and the nights.
 spec fn moves_in(week: Week?) -> Int {
-  if week is some(it) { it.sent.size - 3 + Int(it.day) - Int(Day.monday) } else { 0 }
+  if week is some(it) {
+    it.sent.size - last_weeks_messages() + Int(it.day) - Int(Day.monday)
+  } else {
+    0
+  }
 }
 
 // The week as it stood before that day's first message.

@@ -2,6 +2,9 @@
 // each message that's left multiplies the ways to go on by 81.
 import ../story/scene { Contact }
 import ../story/script
+import ../story/timetable {
+  big_answer_at, saturday_scene, saturdays_last_at, scenes_before_sunday, small_talk_at,
+}
 import ./grammar { Question }
 import ./phrases { Phrase }
 import ./ranking
@@ -106,13 +109,13 @@ pub proof fn saturday_is_too_late(week: Week, evening: Week) {
   claim is_out_of_reach(evening)
 
   // That message went to the one contact who was waiting, so it's among those that were tried.
-  spec message = evening.sent[20]
-  prove evening.sent[..20] == week.sent and evening.sent == week.sent + [message]
+  spec message = evening.sent[saturdays_last_at()]
+  prove evening.sent[..saturdays_last_at()] == week.sent and evening.sent == week.sent + [message]
   prove evening.said() == week.said() + message.sentence.phrases
   everyone_counts(evening.sent)
   everyone_counts(week.sent)
-  prove every contact: Contact { count_to(evening.sent, contact) == 7 }
-  prove count_to(week.sent, message.to) == 6
+  prove every contact: Contact { count_to(evening.sent, contact) == scenes_before_sunday() }
+  prove count_to(week.sent, message.to) == saturday_scene()
   prove week.accepts(message.to, message.sentence.phrases)
 }
 
@@ -123,15 +126,17 @@ pub proof fn sunday_is_too_late(week: Week, ended: Week) {
   // Both of Sunday's messages were made of suggestions, and the first is among those that were
   // tried.
   if ended.is_over() {
-    spec first = ended.sent[21].sentence.phrases
-    spec last = ended.sent[22].sentence.phrases
+    spec first = ended.sent[small_talk_at()].sentence.phrases
+    spec last = ended.sent[big_answer_at()].sentence.phrases
     spec note = sunday.note(week.important)
     everyone_counts(week.sent)
-    prove count_to(week.sent, week.important) == 7
-    prove ended.sent[..21] == week.sent and ended.sent[..22] == week.sent + [ended.sent[21]]
+    prove count_to(week.sent, week.important) == scenes_before_sunday()
+    prove ended.sent[..small_talk_at()] == week.sent
+      and ended.sent[..big_answer_at()] == week.sent + [ended.sent[small_talk_at()]]
     prove not is_on_offer(week.important, week.said() + first)
     sunday.said_is_heard(week.important, last)
-    prove ended.sent[..22].flat_map(other => other.sentence.phrases) == week.said() + first
+    prove ended.sent[..big_answer_at()].flat_map(other => other.sentence.phrases)
+      == week.said() + first
     prove ranking.is_suggested(week.said() + first, note.question, last)
     if last[1] == note.phrases[1] {
       ranking.opener_is_free(week.said() + first, note.question, last[..1], note.phrases[..1])
@@ -147,9 +152,9 @@ pub proof fn the_question_is_too_late(week: Week, ended: Week) {
 
   // The answer was made of suggestions, which don't depend on its opener.
   if ended.is_over() {
-    spec last = ended.sent[22].sentence.phrases
+    spec last = ended.sent[big_answer_at()].sentence.phrases
     spec note = sunday.note(week.important)
-    prove ended.sent[..22] == week.sent
+    prove ended.sent[..big_answer_at()] == week.sent
     sunday.said_is_heard(week.important, last)
     prove ranking.is_suggested(week.said(), note.question, last)
     if last[1] == note.phrases[1] {
@@ -165,10 +170,10 @@ proof fn small_talk_is_too_late(week: Week, later: Week) {
   require messages_left(later) == 0 and leads_to(week, later)
   claim not is_on_offer(later.important, later.said())
 
-  spec message = later.sent[21]
+  spec message = later.sent[small_talk_at()]
   everyone_counts(week.sent)
-  prove count_to(week.sent, week.important) == 7
-  prove later.sent[..21] == week.sent and later.sent == week.sent + [message]
+  prove count_to(week.sent, week.important) == scenes_before_sunday()
+  prove later.sent[..small_talk_at()] == week.sent and later.sent == week.sent + [message]
   prove later.said() == week.said() + message.sentence.phrases
 }
 

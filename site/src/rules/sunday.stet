@@ -3,6 +3,7 @@
 import ../story/mood
 import ../story/scene { Contact }
 import ../story/script
+import ../story/timetable { big_scene }
 import ./grammar { Question }
 import ./phrases { Phrase }
 import ./ranking { bar_size, score }
@@ -77,7 +78,7 @@ pub fn Note.judge(self, answer: Sentence) -> Verdict {
 // the note means.
 pub proof fn said_is_heard(contact: Contact, draft: [Phrase]) {
   spec wanted = note(contact)
-  claim wanted.question == script.scenes(contact)[8].question
+  claim wanted.question == script.scenes(contact)[big_scene()].question
   claim sentence.understand(wanted.question, wanted.phrases) is some(meant)
     and if sentence.understand(wanted.question, draft) is some(answer) {
       (wanted.judge(answer) != :unsaid) == (answer.gist == meant.gist)
@@ -92,7 +93,7 @@ pub fn outcome(week: Week) -> Outcome? {
   claim never panics
   claim if result is some(found) {
     // What's judged is the answer to the big question, whatever anyone's mood.
-    week.thread(week.important).answers.get(8) == found.answer
+    week.thread(week.important).answers.get(big_scene()) == found.answer
       and found.verdict == note(week.important).judge(found.answer)
       and every contact: Contact {
         found.strained.has(contact) == (mood.warmth(week.thread(contact)) < 0)
@@ -131,7 +132,7 @@ pub fn Outcome.has_earned(self, star: Star) -> Bool {
 pub proof fn stars_are_fair(week: Week) {
   spec wanted = note(week.important).phrases
   claim if outcome(week) is some(found) {
-    week.thread(week.important).answers.get(8) is some(answer)
+    week.thread(week.important).answers.get(big_scene()) is some(answer)
       and found.has_earned(:said_it) == (answer.phrases[1..3] == wanted[1..3])
       and found.has_earned(:word_for_word) == (answer.phrases == wanted)
       and found.has_earned(:no_hard_feelings)

@@ -2,6 +2,10 @@
 import ../story/scene { Contact, Day }
 import ../story/script
 import ../story/thread { Thread }
+import ../story/timetable {
+  big_answer_at, big_scene, last_weeks_messages, scene_count, scenes_before_sunday,
+  this_weeks_messages,
+}
 import ./phrases { Phrase }
 import ./ranking
 import ./sentence { Sentence, sentence_size }
@@ -29,7 +33,7 @@ pub type Week {
   claim every at in 0..@sent.size { answers_its_scene(@sent[..at], @sent[at]) }
 
   // Once Sunday's conversation has begun, nobody else gets a message.
-  claim if count_to(@sent, @important) > 7 { @sent.last()?.to == @important }
+  claim if count_to(@sent, @important) > scenes_before_sunday() { @sent.last()?.to == @important }
 
   // Nothing that's been sent is changed or forgotten.
   claim every method {
@@ -51,7 +55,7 @@ spec fn answers_its_scene(earlier: [Message], message: Message) -> Bool {
 // How many messages the contact has had, counting last week's, once this day is done.
 pub spec fn due_by_tonight(important: Contact, day: Day, contact: Contact) -> Int {
   if day != :sunday { return Int(day) + 1 }
-  if contact == important { 9 } else { 7 }
+  if contact == important { scene_count() } else { scenes_before_sunday() }
 }
 
 // The habits that you start with come from these three messages, which are there to read in the
@@ -124,10 +128,10 @@ pub fn Week.is_morning(self) -> Bool { not @sent.any(message => message.day == @
 pub fn Week.is_day_done(self) -> Bool { not Contact.all.any(contact => @is_waiting(contact)) }
 
 pub fn Week.is_over(self) -> Bool {
-  // That's last week's three messages, and this week's twenty.
-  claim result == (@sent.size == 3 + 20)
+  claim result == (@sent.size == last_weeks_messages() + this_weeks_messages())
   claim if result {
-    @sent[22].to == @important and count_to(@sent[..22], @important) == 8
+    @sent[big_answer_at()].to == @important
+      and count_to(@sent[..big_answer_at()], @important) == big_scene()
   }
 
   proof everyone_counts(@sent)

@@ -6,6 +6,7 @@ import ./remarks
 import ./scene { Contact, Day, Photo, Recall, Scene }
 import ./script
 import ./thread { Thread }
+import ./timetable { big_scene, scene_count }
 
 pub type Line = heading(Day) | theirs(Text) | photo(Photo) | mine(Sentence)
 
@@ -79,7 +80,7 @@ pub fn lines(thread: Thread) -> List<Line> {
   // The contact makes nothing up.
   claim every line in result {
     if line is :theirs(text) {
-      any at in 0..9 { has_grounds(thread, at, text) }
+      any at in 0..scene_count() { has_grounds(thread, at, text) }
     }
   }
 
@@ -88,10 +89,10 @@ pub fn lines(thread: Thread) -> List<Line> {
   claim if thread.open_scene() is some(scene) { has_recalled(thread, scene, result) }
 
   // Nothing comes between Sunday's big answer and the reply.
-  claim if thread.answers.get(8) is some(answer) {
+  claim if thread.answers.get(big_scene()) is some(answer) {
     result.size >= 2
       and result[result.size - 2] == :mine(answer)
-      and result[result.size - 1] == :theirs(scenes[8].reply(answer.gist))
+      and result[result.size - 1] == :theirs(scenes[big_scene()].reply(answer.gist))
   }
 
   claim never panics
@@ -110,15 +111,16 @@ pub fn lines(thread: Thread) -> List<Line> {
     invariant every i in 0..at { shown.has(:theirs(scenes[i].reply(thread.answers[i].gist))) }
     invariant every line in shown {
       if line is :theirs(text) {
-        any i in 0..9 { has_grounds(thread, i, text) }
+        any i in 0..scene_count() { has_grounds(thread, i, text) }
       }
     }
 
     invariant every i in 0..at { has_recalled(thread, scenes[i], shown) }
-    invariant if at == 9 {
+    invariant if at == scene_count() {
       shown.size >= 2
-        and shown[shown.size - 2] == :mine(thread.answers[8])
-        and shown[shown.size - 1] == :theirs(scenes[8].reply(thread.answers[8].gist))
+        and shown[shown.size - 2] == :mine(thread.answers[big_scene()])
+        and shown[shown.size - 1]
+          == :theirs(scenes[big_scene()].reply(thread.answers[big_scene()].gist))
     }
 
     answer: read Sentence? = thread.answers.get(at)
@@ -169,7 +171,7 @@ fn Memory.recollections(self, scene: Scene) -> List<Text> {
 // Remembers an answer, and returns the one remark that it provokes, if any.
 fn Memory.hear(edit self, scene: Scene, answer: Sentence) -> Text? {
   proved require every at, past in @answered { Int(past.day) == min(at, Int(Day.sunday)) }
-  proved require @answered.size <= 8
+  proved require @answered.size < scene_count()
   claim @contact == old @contact
   claim @answered == old @answered + [Answered { day: scene.day, answer }]
   claim if scene.day == :last_week or scene.question.is_the_big_one() { result is none }

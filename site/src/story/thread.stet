@@ -4,15 +4,18 @@ import ../rules/phrases { Phrase }
 import ../rules/sentence { Sentence }
 import ./scene { Contact, Day, Scene }
 import ./script
+import ./timetable { scene_count }
 
 // The contact has written everything up to `last_day`, but never asks a question until the one
-// before it has been answered. There are nine scenes, so there can't be more answers than that.
-pub data Thread { contact: Contact, last_day: Day, answers: List<Sentence> } where answers.size <= 9
+// before it has been answered. There can't be more answers than scenes.
+pub data Thread { contact: Contact, last_day: Day, answers: List<Sentence> }
+  where answers.size <= script.scenes(contact).size
 
 // The scene that's waiting for an answer, if there is one.
 pub fn Thread.open_scene(self) -> Scene? {
   spec answered = @answers.size
-  claim (result is not none) == (answered < 9 and min(answered, Int(Day.sunday)) <= Int(@last_day))
+  claim (result is not none)
+    == (answered < scene_count() and min(answered, Int(Day.sunday)) <= Int(@last_day))
   claim if result is some(scene) { script.scenes(@contact).get(answered) == scene }
 
   next = try script.scenes(@contact).get(@answers.size)

@@ -29,11 +29,11 @@ pub proof fn everyone_counts(sent: [Message]) {
   if sent.size > 0 { everyone_counts(sent[..sent.size - 1]) }
 }
 
-// A message adds one answer to its thread, and it ends the week exactly if it's the ninth there.
+// A message adds one answer to its thread, and it ends the week exactly if it's the big answer.
 pub proof fn one_more_answer(week: Week, later: Week, message: Message) {
   require later.important == week.important and later.sent == week.sent + [message]
   claim later.thread(message.to).answers == week.thread(message.to).answers + [message.sentence]
-  claim later.is_over() == (count_to(week.sent, message.to) == 8)
+  claim later.is_over() == (count_to(week.sent, message.to) == big_scene())
 
   everyone_counts(later.sent)
 }
