@@ -56,7 +56,10 @@ pub live reusable: List<List<Phrase>> = if @is_typing {
   @current?.reusable(@open_chat) else []
 }
 
-pub live is_big_moment = @question?.is_the_big_one() else false
+// The week's stage is already `big_question` while the contact is typing it, or another chat is
+// open. This waits until it can be answered on the screen.
+pub live is_answering_big_question = @question?.is_the_big_one() else false
+
 pub live can_send = @draft.size == sentence_size
 
 pub live draft_preview: Preview? = if @can_send and @current is some(week) {

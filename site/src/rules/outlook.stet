@@ -1,22 +1,16 @@
 // Whether Sunday's sentence can still be said. That's only judged near the end of the week, since
 // each message that's left multiplies the ways to go on by 81.
-import ../story/scene { Contact }
+import ../story/scene { Contact, Day }
 import ../story/script
 import ../story/timetable {
   big_answer_at, saturday_scene, saturdays_last_at, scenes_before_sunday, small_talk_at,
+  small_talk_scene,
 }
-import ./grammar { Question }
 import ./phrases { Phrase }
 import ./ranking
 import ./sentence { sentence_size }
 import ./sunday
 import ./week { Week, count_to, everyone_counts }
-
-// The answer to the big question is the 23rd message, counting last week's three.
-fn messages_left(week: Week) -> Int { 22 - week.sent.size }
-
-// What Sunday's first message answers.
-fn small_talk(important: Contact) -> Question { script.scenes(important)[7].question }
 
 // Whether the note's middle two phrases would be suggested, if the big question came now.
 fn is_on_offer(important: Contact, said: [Phrase]) -> Bool {
@@ -30,7 +24,7 @@ spec fn is_winnable(important: Contact, said: [Phrase]) -> Bool {
   any draft: List<Phrase> {
     draft.size == sentence_size
       and (said + draft).size <= Size.max_items()
-      and ranking.is_suggested(said, small_talk(important), draft)
+      and ranking.is_suggested(said, script.scenes(important)[small_talk_scene()].question, draft)
       and is_on_offer(important, said + draft)
   }
 }
@@ -38,7 +32,8 @@ spec fn is_winnable(important: Contact, said: [Phrase]) -> Bool {
 fn has_way_on_sunday(important: Contact, said: [Phrase]) -> Bool {
   claim result == is_winnable(important, said)
 
-  ranking.answers(said, small_talk(important)).any(draft => is_on_offer(important, said + draft))
+  small_talk = script.scenes(important)[Int(Day.sunday)].question
+  ranking.answers(said, small_talk).any(draft => is_on_offer(important, said + draft))
 }
 
 // Whether Saturday's last message could go to this contact, and leave a way.
@@ -54,9 +49,9 @@ fn has_way_through(week: Week, to: Contact) -> Bool {
 
 pub fn is_out_of_reach(week: Week) -> Bool {
   claim never panics
-  claim result == match messages_left(week) {
-    1 => not is_winnable(week.important, week.said())
-    2 => every to: Contact {
+  claim result == match week.stage() {
+    :small_talk => not is_winnable(week.important, week.said())
+    :saturdays_last => every to: Contact {
       every draft: List<Phrase> {
         if week.accepts(to, draft) { not is_winnable(week.important, week.said() + draft) }
       }
@@ -64,9 +59,9 @@ pub fn is_out_of_reach(week: Week) -> Bool {
     else => false
   }
 
-  match messages_left(week) {
-    1 => not has_way_on_sunday(week.important, week.said())
-    2 => not Contact.all.any(to => has_way_through(week, to))
+  match week.stage() {
+    :small_talk => not has_way_on_sunday(week.important, week.said())
+    :saturdays_last => not Contact.all.any(to => has_way_through(week, to))
     else => false
   }
 }
@@ -74,13 +69,13 @@ pub fn is_out_of_reach(week: Week) -> Bool {
 // Whether the message that's just been sent has left no way. Once the big question has come,
 // the two phrases are either on offer or not.
 pub fn has_no_way_left(week: Week) -> Bool {
-  claim result == match messages_left(week) {
-    1 | 2 => is_out_of_reach(week)
-    0 => not is_on_offer(week.important, week.said())
+  claim result == match week.stage() {
+    :saturdays_last | :small_talk => is_out_of_reach(week)
+    :big_question => not is_on_offer(week.important, week.said())
     else => false
   }
 
-  if messages_left(week) != 0 { return is_out_of_reach(week) }
+  if week.stage() != :big_question { return is_out_of_reach(week) }
   not is_on_offer(week.important, week.said())
 }
 
@@ -95,7 +90,7 @@ pub fn is_lost(week: Week) -> Bool {
 }
 
 // Whether there's a message left to send before the big question.
-pub fn has_time_to_practice(week: Week) -> Bool { messages_left(week) > 0 }
+pub fn has_time_to_practice(week: Week) -> Bool { week.stage() is not :big_question | :over }
 
 spec fn leads_to(week: Week, later: Week) -> Bool {
   later.important == week.important and later.sent.starts_with(week.sent)
@@ -104,8 +99,8 @@ spec fn leads_to(week: Week, later: Week) -> Bool {
 // Nobody who's told that there's no way left could have gone on to say it. They're told so again
 // after any last message on Saturday, and every Sunday that follows ends with it unsaid.
 pub proof fn saturday_is_too_late(week: Week, evening: Week) {
-  require messages_left(week) == 2 and is_out_of_reach(week)
-  require messages_left(evening) == 1 and leads_to(week, evening)
+  require week.stage() == :saturdays_last and is_out_of_reach(week)
+  require evening.stage() == :small_talk and leads_to(week, evening)
   claim is_out_of_reach(evening)
 
   // That message went to the one contact who was waiting, so it's among those that were tried.
@@ -120,7 +115,7 @@ pub proof fn saturday_is_too_late(week: Week, evening: Week) {
 }
 
 pub proof fn sunday_is_too_late(week: Week, ended: Week) {
-  require messages_left(week) == 1 and is_out_of_reach(week) and leads_to(week, ended)
+  require week.stage() == :small_talk and is_out_of_reach(week) and leads_to(week, ended)
   claim if sunday.outcome(ended) is some(found) { found.verdict == :unsaid }
 
   // Both of Sunday's messages were made of suggestions, and the first is among those that were
@@ -147,7 +142,7 @@ pub proof fn sunday_is_too_late(week: Week, ended: Week) {
 
 // The same goes for someone who's warned about Sunday's first message, and sends it.
 pub proof fn the_question_is_too_late(week: Week, ended: Week) {
-  require messages_left(week) == 0 and has_no_way_left(week) and leads_to(week, ended)
+  require week.stage() == :big_question and has_no_way_left(week) and leads_to(week, ended)
   claim if sunday.outcome(ended) is some(found) { found.verdict == :unsaid }
 
   // The answer was made of suggestions, which don't depend on its opener.
@@ -166,8 +161,8 @@ pub proof fn the_question_is_too_late(week: Week, ended: Week) {
 
 // Sunday's first message is among those that were tried.
 proof fn small_talk_is_too_late(week: Week, later: Week) {
-  require messages_left(week) == 1 and is_out_of_reach(week)
-  require messages_left(later) == 0 and leads_to(week, later)
+  require week.stage() == :small_talk and is_out_of_reach(week)
+  require later.stage() == :big_question and leads_to(week, later)
   claim not is_on_offer(later.important, later.said())
 
   spec message = later.sent[small_talk_at()]
@@ -183,9 +178,9 @@ pub proof fn lost_stays_lost(week: Week, later: Week) {
   claim is_lost(later)
 
   if later.sent.size > week.sent.size {
-    if messages_left(week) == 2 { saturday_is_too_late(week, later) }
-    if messages_left(week) == 1 { small_talk_is_too_late(week, later) }
-    if messages_left(week) == 0 { the_question_is_too_late(week, later) }
+    if week.stage() == :saturdays_last { saturday_is_too_late(week, later) }
+    if week.stage() == :small_talk { small_talk_is_too_late(week, later) }
+    if week.stage() == :big_question { the_question_is_too_late(week, later) }
   }
 
   everyone_counts(week.sent)

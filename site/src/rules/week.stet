@@ -3,8 +3,8 @@ import ../story/scene { Contact, Day }
 import ../story/script
 import ../story/thread { Thread }
 import ../story/timetable {
-  big_answer_at, big_scene, last_weeks_messages, scene_count, scenes_before_sunday,
-  this_weeks_messages,
+  big_answer_at, big_scene, last_weeks_messages, saturdays_last_at, small_talk_at, scene_count,
+  scenes_before_sunday, this_weeks_messages,
 }
 import ./phrases { Phrase }
 import ./ranking
@@ -13,6 +13,9 @@ import ./sentence { Sentence, sentence_size }
 part proofs/week
 
 pub data Message { to: Contact, day: Day, sentence: Sentence }
+
+// Which message the week has come to. It's `early` until Saturday's second has been sent.
+pub type Stage = early | saturdays_last | small_talk | big_question | over
 
 // `important` is the one contact who writes on Sunday.
 pub type Week {
@@ -136,6 +139,28 @@ pub fn Week.is_over(self) -> Bool {
 
   proof everyone_counts(@sent)
   @day == :sunday and @is_day_done()
+}
+
+// This goes by what's been sent, so `small_talk` begins on Saturday night.
+pub fn Week.stage(self) -> Stage {
+  claim (result == :saturdays_last) == (@sent.size == saturdays_last_at())
+  claim (result == :small_talk) == (@sent.size == small_talk_at())
+  claim (result == :big_question) == (@sent.size == big_answer_at())
+  claim (result == :over) == @is_over()
+  claim (result == :big_question)
+    == (@thread(@important).open_scene() is some(scene) and scene.question.is_the_big_one())
+
+  proof everyone_counts(@sent)
+
+  // Everyone gets a message on each day before Sunday, and last week counts as one of those.
+  before_sunday = Contact.all.size * Int(Day.sunday)
+  match @sent.size - before_sunday {
+    -1 => :saturdays_last
+    0 => :small_talk
+    1 => :big_question
+    2 => :over
+    else => :early
+  }
 }
 
 // Whether the contact is waiting, and the draft is a whole answer made of suggestions.

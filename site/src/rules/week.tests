@@ -56,6 +56,18 @@ test "only the important contact writes on Sunday, and the week ends after their
   expect week.is_over() and not week.sleep()
 }
 
+test "the stage moves on with Saturday's second message, and with each one after it" {
+  var week = Week(each(Contact.all)), stages = List<Stage>()
+  while not week.is_over() {
+    if week.is_day_done() { expect week.sleep() }
+    to = Contact.all.last_where(contact => week.is_waiting(contact)) else panic("nobody is waiting")
+    answer_on_autopilot(edit week, to)
+    if week.day is :saturday | :sunday { stages.push(week.stage()) }
+  }
+
+  expect stages == [:early, :saturdays_last, :small_talk, :big_question, :over]
+}
+
 const old_promise: List<Phrase> = [:sorry, :i_will, :drop_everything, :kind_regards]
 
 test "a contact's own earlier message can be reused, but only while they're waiting" {

@@ -8,7 +8,7 @@ import ./habit { HabitIcon, Phrases }
 import ./preview { DraftPreview }
 
 fn placeholder() -> Str {
-  if game.is_big_moment { return "This is the one" }
+  if game.is_answering_big_question { return "This is the one" }
   if game.question is none { "Nothing to answer" } else { "Tap a suggestion" }
 }
 

@@ -29,7 +29,7 @@ fn summary(week: Week, missing: Int, is_lost: Bool) -> Text {
   }
 
   phrases = missing.with_noun("phrase", "phrases")
-  if week.thread(week.important).open_scene()?.question.is_the_big_one() else false {
+  if week.stage() == :big_question {
     return if missing == 0 {
       "It's time. It's all there."
     } else {

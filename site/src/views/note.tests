@@ -54,6 +54,18 @@ test "the note and the phone say when the big question has come" with test_tabs 
   expect tab.texts(css(".summary")) == [verdict]
 }
 
+test "the phone waits for the big question to be on the screen, though the note doesn't"
+    with test_tabs {
+  tab = narrow_weekend.until_sunday()
+  compose(tab, narrow_weekend.small_talk)
+  tab.click("Send")
+  expect tab.has_text(css(".summary"), "It's time") and tab.count(css(".glowing")) == 0
+  wait(10s)
+  expect tab.count(css(".glowing")) == 1
+  open_chat(tab, "Mom")
+  expect tab.has_text(css(".summary"), "It's time") and tab.count(css(".glowing")) == 0
+}
+
 test "the tip is offered until the whole note is ready, or Sunday's first message is sent"
     with test_tabs {
   week = play(:mom, :tactful, 0)

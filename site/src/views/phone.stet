@@ -19,7 +19,7 @@ fn countdown(day: Day) -> Text {
 }
 
 pub view Phone(week: Week) {
-  <section class="phone" class.glowing={game.is_big_moment} aria-label="Your phone">
+  <section class="phone" class.glowing={game.is_answering_big_question} aria-label="Your phone">
     <div class="screen dark">
       <div class="status-bar">
         <h2 class="today">{week.day.title}</h2>
