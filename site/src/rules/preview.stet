@@ -13,7 +13,7 @@ pub data Shift { phrase: Phrase, now: Int, afterward: Int }
 
 pub fn Shift.is_gain(self) -> Bool { @afterward < @now }
 
-// The answer to the big question has a verdict, and no shifts.
+// The answer to the big question has a verdict, and no shifts or warning.
 pub data Preview {
   to: Contact,
   question: Question,
@@ -55,9 +55,9 @@ fn shifts_between(note: Note, said: [Phrase], later: [Phrase]) -> List<Shift> {
   lines.filter(line => line.afterward != line.now)
 }
 
-// `is_lost` is whether the note already says that there's no way left, which takes too long to work
-// out again.
-pub fn of(week: Week, to: Contact, draft: [Phrase], is_lost: Bool) -> Preview? {
+// `was_lost` is whether the note already says that there's no way left, which takes too long to
+// work out again.
+pub fn of(week: Week, to: Contact, draft: [Phrase], was_lost: Bool) -> Preview? {
   claim (result is not none) == week.accepts(to, draft)
   claim never panics
 
@@ -85,7 +85,7 @@ pub fn of(week: Week, to: Contact, draft: [Phrase], is_lost: Bool) -> Preview? {
   }
 
   claim if result is some(it) and diary.after(week, :send(to, draft)) is some(later) {
-    it.has_warning == (not is_lost and outlook.has_no_way_left(later))
+    it.has_warning == (not was_lost and not later.is_over() and outlook.is_lost(later))
   }
 
   later = try diary.after(week, :send(to, draft))
@@ -105,6 +105,6 @@ pub fn of(week: Week, to: Contact, draft: [Phrase], is_lost: Bool) -> Preview? {
     warmth: mood.prospect(thread, answer),
     shifts: if is_last { [] } else { shifts_between(note, week.said(), later.said()) },
     verdict: if is_last { note.judge(answer) } else { none },
-    has_warning: not is_lost and outlook.has_no_way_left(later),
+    has_warning: not was_lost and not is_last and outlook.is_lost(later),
   }
 }
