@@ -8,6 +8,7 @@ import ./rules/preview { Preview }
 import ./rules/ranking
 import ./rules/sentence { sentence_size }
 import ./rules/week { Week }
+import ./scrolling
 import ./story/chat { Line }
 import ./story/scene { Contact, Day }
 
@@ -87,23 +88,13 @@ pub fn arrived_lines(week: Week) -> List<Line> {
   lines
 }
 
-// The messages are in a reversed column, whose scroll position counts from the newest.
-fn show_end_of_chat() { Window.scroll("messages", 0, 0) }
-
-// Another tab may be well into a new day by the time that this one hears of it.
-task follow_the_day {
-  restart on @current?.day
-
-  show_end_of_chat()
-}
-
 fn reset_screen() {
   deliver.stop()
   @typing = none
   @chosen_chat = none
   @shows_ending = false
   @draft.clear()
-  if @current is some(week) and week.is_morning() { show_end_of_chat() }
+  if @current is some(week) { scrolling.follow_the_morning(week) }
 }
 
 fn catch_up() {
@@ -179,7 +170,7 @@ pub fn send() {
 
   @chosen_chat = to
   @draft.clear()
-  show_end_of_chat()
+  scrolling.show_end_of_chat()
   Window.focus("next")
   lines = chat.lines((@current else return).thread(to))
   mine = lines.find_last_where(line => line is :mine(_)) else return

@@ -1,11 +1,9 @@
-// When the open chat is scrolled to its end, and when it's left alone.
 import random
 import test_tabs { BrowserTab, css, open_tab, role, wait }
 import ./playing {
   draft, drift, go_back, open_chat, open_on, resume_at_last_question, reuse, save_on, say_whatever,
 }
 import ./rules/players { play }
-import ./rules/week { Week }
 import ./story/scene { Contact, Day }
 
 with test_tabs
