@@ -1,6 +1,4 @@
-// The page's state, and everything that the player can do to it.
-import storage
-import ./rules/diary { Change, Diary }
+// What's on the screen, and everything that the player can do.
 import ./rules/grammar { Question }
 import ./rules/outlook
 import ./rules/phrases { Phrase }
@@ -8,6 +6,7 @@ import ./rules/preview { Preview }
 import ./rules/ranking
 import ./rules/sentence { sentence_size }
 import ./rules/week { Week }
+import ./saving { save }
 import ./scrolling
 import ./story/chat { Line }
 import ./story/scene { Contact, Day }
@@ -17,35 +16,26 @@ const time_to_type = 900ms
 // A contact who is typing, and how many of their lines haven't arrived yet.
 data Typing { contact: Contact, lines_left: Int }
 
-type Refused {}
-
-live saved =
-  storage.slot("diary", Diary {}, from_text: diary.from_text, on.outside_change: catch_up())
-
 var chosen_chat: Contact? = none
 var typing: Typing? = none
 
 pub var shows_ending = false
 pub var draft = List<Phrase>()
 
-// Whether a change was refused because this tab was behind, and the save hasn't changed since.
-pub var was_behind = false
-pub live is_cut_short = not @saved.value.is_whole()
-pub live is_unreadable = @saved.is_unreadable
-
-pub live current: Week? = @saved.value.week()
-pub live told = @saved.value.told
-pub live said: List<Phrase> = @current?.said() else []
-pub live is_lost = @current is some(week) and outlook.is_lost(week)
+pub live said: List<Phrase> = saving.current?.said() else []
+pub live is_lost = saving.current is some(week) and outlook.is_lost(week)
 pub live next_waiting: Contact? = Contact.all.first_where(contact => is_waiting(contact))
-pub live open_chat: Contact = @chosen_chat else @next_waiting else @current?.important else :boss
+
+pub live open_chat: Contact =
+  @chosen_chat else @next_waiting else saving.current?.important else :boss
+
 pub live is_typing = @typing?.contact == @open_chat
 
 // The question that's being answered. There's none until the contact has finished asking it.
 pub live question: Question? = if @is_typing {
   none
 } else {
-  @current?.thread(@open_chat).open_scene()?.question
+  saving.current?.thread(@open_chat).open_scene()?.question
 }
 
 pub live bar: List<Phrase> =
@@ -54,7 +44,7 @@ pub live bar: List<Phrase> =
 pub live reusable: List<List<Phrase>> = if @is_typing {
   []
 } else {
-  @current?.reusable(@open_chat) else []
+  saving.current?.reusable(@open_chat) else []
 }
 
 // The week's stage is already `big_question` while the contact is typing it, or another chat is
@@ -63,7 +53,7 @@ pub live is_answering_big_question = @question?.is_the_big_one() else false
 
 pub live can_send = @draft.size == sentence_size
 
-pub live draft_preview: Preview? = if @can_send and @current is some(week) {
+pub live draft_preview: Preview? = if @can_send and saving.current is some(week) {
   preview.of(week, @open_chat, @draft, @is_lost)
 } else {
   none
@@ -76,10 +66,7 @@ tested claim if @question is some(asked) {
   @draft.is_empty()
 }
 
-fn is_waiting(contact: Contact) -> Bool { @current?.is_waiting(contact) else false }
-
-// A finished week's mornings, from Monday to Sunday.
-pub fn mornings() -> List<Week> { Day.all[1..].filter_map(day => @saved.value.morning(day)) }
+fn is_waiting(contact: Contact) -> Bool { saving.current?.is_waiting(contact) else false }
 
 // The lines of the open chat that have arrived.
 pub fn arrived_lines(week: Week) -> List<Line> {
@@ -88,42 +75,14 @@ pub fn arrived_lines(week: Week) -> List<Line> {
   lines
 }
 
-fn reset_screen() {
+// This follows every change to the week, in any tab, apart from a message that this tab sends.
+pub fn reset_screen() {
   deliver.stop()
   @typing = none
   @chosen_chat = none
   @shows_ending = false
   @draft.clear()
-  if @current is some(week) { scrolling.follow_the_morning(week) }
-}
-
-fn catch_up() {
-  @was_behind = false
-  reset_screen()
-}
-
-// Becoming unreadable is a change to the save too, but the slot doesn't report it as one.
-task forget_refusal {
-  run while @saved.is_unreadable
-
-  @was_behind = false
-}
-
-// A tab that was frozen hasn't heard of the newest save, so this may be refused. The tab then
-// catches up. A refusal has to fail, or the slot would write its default where there's no save.
-fn save(change: Change) -> Bool {
-  shown = copy @current
-  @saved.change(it => if not it.apply(shown, change) { fail Refused {} }) catch _ {
-    if @current != shown {
-      @was_behind = true
-      Window.scroll_into_view("save-notices")
-    }
-
-    return false
-  }
-
-  @was_behind = false
-  true
+  scrolling.follow_the_morning()
 }
 
 pub fn play_for(important: Contact) {
@@ -172,7 +131,7 @@ pub fn send() {
   @draft.clear()
   scrolling.show_end_of_chat()
   Window.focus("next")
-  lines = chat.lines((@current else return).thread(to))
+  lines = chat.lines((saving.current else return).thread(to))
   mine = lines.find_last_where(line => line is :mine(_)) else return
   deliver(to, lines.size - mine - 1)
 }

@@ -3,7 +3,6 @@ import json
 import random { Rng }
 import test_tabs { BrowserTab, css, open_tab }
 import ./playing { bar, begin, drift, give_up, go_back, note_lines, open_on, save_on, say_whatever }
-import ./rules/diary { Diary }
 import ./rules/players { diary_of, play }
 import ./saves {
   Moves, Save, behind, cut_short, day_after, forged_thursday, moves_in_a_week, notices, unreadable,

@@ -4,6 +4,7 @@ import ./playing {
   draft, drift, go_back, open_chat, open_on, resume_at_last_question, reuse, save_on, say_whatever,
 }
 import ./rules/players { play }
+import ./rules/week { Week }
 import ./story/scene { Contact, Day }
 
 with test_tabs

@@ -3,7 +3,7 @@ import test_tabs { BrowserTab, css, open_tab, wait }
 import ./playing { begin, compose, count_tab_stops, go_back, open_chat, save_on, say, say_whatever }
 import ./rules/players { play }
 import ./rules/week { Week }
-import ./saves { behind, cut_short, forged_thursday, notices, thursday }
+import ./saves { behind, cut_short, forged_thursday, notices, thursday, unreadable }
 import ./story/scene { Day }
 
 with test_tabs
@@ -58,6 +58,19 @@ test "going back clears that notice, even if it unsends nothing and so leaves th
   expect notices(tab) == [behind]
   go_back(tab, :thursday)
   expect notices(tab) == [] and tab.stored(:local, "diary") == thursday()
+}
+
+test "that notice goes when the save becomes unreadable, and stays gone when it's put back" {
+  missed: Text? = each(some(thursday()), none)
+  tab = begin("Gordon")
+  compose(tab, "Sorry,|I'll|do it|kind regards.")
+  tab.store(:local, "diary", missed, is_heard: false)
+  tab.click("Send")
+  expect notices(tab) == [behind]
+  tab.store(:local, "diary", "oops")
+  expect notices(tab) == [unreadable]
+  tab.store(:local, "diary", missed)
+  expect notices(tab) == []
 }
 
 test "a message that's refused because the save has gone doesn't write a new one" {

@@ -2,9 +2,9 @@
 import fields
 import icons { Icon }
 import extra/data_table
-import ../game
 import ../rules/sunday
 import ../rules/week { Week }
+import ../saving
 import ../story/mood
 import ../story/scene { Contact, Day }
 import ./questions { Questions }
@@ -23,7 +23,7 @@ fn row_for(morning: Week) -> Row {
 
 pub view Mornings(week: Week) {
   live wanted = sunday.note(week.important).phrases
-  live rows = game.mornings().map(row_for)
+  live rows = saving.mornings().map(row_for)
   live columns = [data_table.column("day", "Morning", sortable: false)].list()
     + @wanted.map(phrase => data_table.column(phrase.name, "“{phrase.words}”", has_data: false))
     + Contact.all.map(

@@ -1,17 +1,17 @@
 // What the page says when it couldn't use the save, or make a change to it.
-import ../game
+import ../saving
 
 // These push the page down, so that they can't cover anything.
 pub view Notices() {
   <div id="save-notices" class="save-notices">
-    if game.is_unreadable {
+    if saving.is_unreadable {
       <Notice>"Your saved game couldn't be read. Starting a week will replace it."</Notice>
-    } else if game.is_cut_short and game.current is some(week) {
+    } else if saving.is_cut_short and saving.current is some(week) {
       <Notice>
         "Part of your saved week couldn't be used, so it picks up on {week.day.title}."
       </Notice>
     }
-    if game.was_behind {
+    if saving.was_behind {
       <Notice>"The week changed in another tab, so that didn't go through."</Notice>
     }
   </div>

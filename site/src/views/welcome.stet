@@ -2,6 +2,7 @@
 import icons { Icon }
 import ../game
 import ../rules/sunday
+import ../saving
 import ../story/scene { Contact }
 import ./habit { Phrases }
 import ./portrait { Portrait }
@@ -39,7 +40,7 @@ pub view Welcome() {
 }
 
 view Choice(contact: Contact) {
-  is_told = game.told.has(contact)
+  is_told = saving.told.has(contact)
 
   <article class="choice sticky">
     <div class="whom">
