@@ -89,7 +89,7 @@ pub fn play_for(important: Contact) {
   if save(:begin(important)) { reset_screen() }
 }
 
-pub fn rewind(morning: Day) {
+pub fn go_back(morning: Day) {
   if save(:go_back(morning)) { reset_screen() }
 }
 

@@ -3,7 +3,7 @@
 import random
 import test_tabs { BrowserTab, css, open_tab, wait }
 import ./playing {
-  bar, begin, go_back, open_chat, open_on, preview_lines, reasons, reusable, save_on, warmths,
+  bar, begin, open_chat, open_on, preview_lines, reasons, reusable, save_on, warmths,
 }
 import ./rules/grammar
 import ./rules/phrases { Habit }
@@ -261,7 +261,7 @@ test "a week played in two tabs, with reloads and going back, matches a plain mo
     tab = tabs[rng.below(2)]
     waiting = model.waiting()
     if detours.first() is some((size, morning)) and model.sent.size == size {
-      go_back(tab, Day.all[morning])
+      playing.go_back(tab, Day.all[morning])
       model.day = morning
       model.sent.retain(it => it.day < morning)
       _ = detours.remove(0)

@@ -126,7 +126,7 @@ pub fn Diary.morning(self, day: Day) -> Week? {
   claim never panics
 
   var earlier = self
-  earlier.rewind(day)
+  earlier.go_back(day)
   earlier.week()
 }
 
@@ -165,7 +165,7 @@ pub fn Diary.apply(edit self, shown: Week?, change: Change) -> Bool {
   match change {
     :begin(important) if shown is none => @start_over(important)
     :play(move) => return @record(move)
-    :go_back(morning) => @rewind(morning)
+    :go_back(morning) => @go_back(morning)
     :give_up => @start_over(none)
     :put_away if shown is some(week) and week.is_over() => @start_over(none)
     :begin(_) | :put_away => return false
@@ -240,7 +240,7 @@ fn Diary.start_over(edit self, important: Contact?) {
 }
 
 // Goes back to the morning of a day, and forgets what was sent since.
-fn Diary.rewind(edit self, morning: Day) {
+fn Diary.go_back(edit self, morning: Day) {
   claim @important == old @important and @told == old @told
   claim went_back(old @week(), @week(), morning)
 

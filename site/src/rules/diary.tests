@@ -35,11 +35,11 @@ test "a week that was saved by an earlier version still plays to the same ending
   expect sunday.outcome(week)?.answer.text() == "Honestly, I'm not okay, and I miss you."
 }
 
-test "rewinding keeps just the days before that morning" {
+test "going back keeps just the days before that morning" {
   played = play(:boss, :careless, 1)
   morning = each(Day.all[1..])
   var diary = diary_of(played)
-  diary.rewind(morning)
+  diary.go_back(morning)
   expect diary.week()?.day == morning
   expect diary.week()?.sent == played.sent.filter(message => Int(message.day) < Int(morning))
 }

@@ -18,7 +18,7 @@ pub data Preview {
   to: Contact,
   question: Question,
   gist: Gist,
-  warmth: Prospect,
+  prospect: Prospect,
   shifts: List<Shift>,
   verdict: Verdict?,
   has_warning: Bool,
@@ -67,12 +67,12 @@ pub fn of(week: Week, to: Contact, draft: [Phrase], was_lost: Bool) -> Preview? 
       and it.question == week.thread(to).open_scene()?.question
       and later.thread(to).answers.last() is some(answer)
       and it.gist == answer.gist
-      and it.warmth == mood.prospect(week.thread(to), answer)
+      and it.prospect == mood.prospect(week.thread(to), answer)
   }
 
   claim if result is some(it) and diary.after(week, :send(to, draft)) is some(later) {
-    it.warmth.afterward.has(mood.warmth(later.thread(to)))
-      and it.warmth.moods().has(mood.of(later.thread(to)))
+    it.prospect.afterward.has(mood.warmth(later.thread(to)))
+      and it.prospect.moods().has(mood.of(later.thread(to)))
   }
 
   claim if result is some(it) and diary.after(week, :send(to, draft)) is some(later) {
@@ -102,7 +102,7 @@ pub fn of(week: Week, to: Contact, draft: [Phrase], was_lost: Bool) -> Preview? 
     to,
     question,
     gist: answer.gist,
-    warmth: mood.prospect(thread, answer),
+    prospect: mood.prospect(thread, answer),
     shifts: if is_last { [] } else { shifts_between(note, week.said(), later.said()) },
     verdict: if is_last { note.judge(answer) } else { none },
     has_warning: not was_lost and not is_last and outlook.is_lost(later),

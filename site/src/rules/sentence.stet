@@ -112,7 +112,7 @@ pub proof fn opposites_differ(question: Question, stem: Phrase, other: Phrase, c
 }
 
 // The phrases that set a sentence's tone, which are its opener and its ending.
-pub fn Sentence.manner(self) -> List<Phrase> { [@phrases[0], @phrases[3]] }
+pub fn Sentence.tone_phrases(self) -> List<Phrase> { [@phrases[0], @phrases[3]] }
 
 pub fn Sentence.text(self) -> Text { written(@phrases) }
 

@@ -190,12 +190,12 @@ fn Memory.hear(edit self, scene: Scene, answer: Sentence) -> Text? {
 fn Memory.times_heard(self, habit: Habit) -> Int {
   claim result == @answers().sum(answer => tone_count(answer, habit))
 
-  @answered.sum(past => past.answer.manner().count(phrase => phrase.habit == habit))
+  @answered.sum(past => past.answer.tone_phrases().count(phrase => phrase.habit == habit))
 }
 
 fn Memory.notice_habit(edit self) -> Text? {
   latest = try @answered.last()
-  habit = try latest.answer.manner()
+  habit = try latest.answer.tone_phrases()
     .map(phrase => phrase.habit)
     .first_where(habit => @times_heard(habit) >= pattern_size and not @noticed_habits.has(habit))
   @noticed_habits.push(habit)

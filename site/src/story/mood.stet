@@ -43,7 +43,7 @@ fn gist_effect(scene: Scene, gist: Gist) -> Int {
 pub data Tone { opener: Int, ending: Int }
 
 fn tone_of(contact: Contact, answer: Sentence) -> Tone {
-  [opener, ending] = answer.manner() else panic("a sentence has one opener and one ending")
+  [opener, ending] = answer.tone_phrases() else panic("a sentence has one opener and one ending")
   Tone { opener: liking(contact, opener.habit), ending: liking(contact, ending.habit) }
 }
 
@@ -98,11 +98,18 @@ pub proof fn plain_costs_nothing(before: Thread, after: Thread, answer: Sentence
     == range_list(0, answered).sum(at => points(before, at))
 }
 
-// What one message did to the contact's warmth. `answer` is what its meaning added, and `warmth` is
-// where it left them.
-pub data Reason { day: Day, question: Question, gist: Gist, answer: Int, tone: Tone, warmth: Int }
+// What one message did to the contact's warmth. `gist_points` is what its meaning added, and
+// `warmth` is where it left them.
+pub data Reason {
+  day: Day,
+  question: Question,
+  gist: Gist,
+  gist_points: Int,
+  tone: Tone,
+  warmth: Int,
+}
 
-spec fn Reason.total(self) -> Int { @answer + @tone.opener + @tone.ending }
+spec fn Reason.total(self) -> Int { @gist_points + @tone.opener + @tone.ending }
 
 spec fn explains(reason: Reason, thread: Thread, at: Int) -> Bool {
   sent = thread.answers.get(at) else return false
@@ -110,7 +117,7 @@ spec fn explains(reason: Reason, thread: Thread, at: Int) -> Bool {
   reason.day == scene.day
     and reason.question == scene.question
     and reason.gist == sent.gist
-    and reason.answer == Int(sent.gist == scene.hoped_for) - Int(sent.gist == :dodge)
+    and reason.gist_points == Int(sent.gist == scene.hoped_for) - Int(sent.gist == :dodge)
     and reason.tone.opener == liking(thread.contact, sent.phrases[0].habit)
     and reason.tone.ending == liking(thread.contact, sent.phrases[3].habit)
 }
@@ -134,7 +141,7 @@ pub fn reasons(thread: Thread) -> List<Reason> {
       day: scene.day,
       question: scene.question,
       gist: answer.gist,
-      answer: gist_effect(scene, answer.gist),
+      gist_points: gist_effect(scene, answer.gist),
       tone: tone_of(thread.contact, answer),
       warmth: so_far,
     })

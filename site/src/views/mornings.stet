@@ -47,7 +47,7 @@ pub view Mornings(week: Week) {
           <button
             class="small"
             aria-label="Go back to {row.day.title} morning"
-            on.click={questions.ask_to_rewind(row.day)}
+            on.click={questions.ask_to_go_back(row.day)}
           >
             <Icon name={icons.rotate_ccw}/>"Go back"
           </button>

@@ -77,7 +77,7 @@ fn row_for(at: Int, reason: Reason) -> Row {
     at,
     day: reason.day.title,
     meaning: meaning(reason.question, reason.gist),
-    answer: signed(reason.answer),
+    answer: signed(reason.gist_points),
     opener: signed(reason.tone.opener),
     ending: signed(reason.tone.ending),
     warmth: number(reason.warmth),

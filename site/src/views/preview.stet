@@ -19,16 +19,16 @@ pub view DraftPreview() {
 
 view Card(shown: Preview) {
   article = if shown.question == :reproach and shown.gist == :yes { "" } else { "a " }
-  warmth = shown.warmth
-  afterward = warmth.afterward.map(number).join(" or ")
-  moods = warmth.moods().map(mood => mood.label).join(" or ")
+  prospect = shown.prospect
+  afterward = prospect.afterward.map(number).join(" or ")
+  moods = prospect.moods().map(mood => mood.label).join(" or ")
 
   <div class="preview">
     <p class="meaning">
       "{shown.to.title} will take this as {article}{meaning(shown.question, shown.gist)}."
     </p>
-    <p>"Opener {signed(warmth.tone.opener)}, ending {signed(warmth.tone.ending)}."</p>
-    <p>"Warmth from {number(warmth.now)} to {afterward}, " <b>{moods}</b> "."</p>
+    <p>"Opener {signed(prospect.tone.opener)}, ending {signed(prospect.tone.ending)}."</p>
+    <p>"Warmth from {number(prospect.now)} to {afterward}, " <b>{moods}</b> "."</p>
     if shown.has_warning {
       <p class="last-chance">"After this, there'd be no way left to say it."</p>
     }

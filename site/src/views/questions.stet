@@ -11,14 +11,14 @@ pub view Questions(week: Week) {
   task withdraw_questions {
     restart on week
 
-    ask_to_rewind.stop()
+    ask_to_go_back.stop()
     ask_to_give_up.stop()
   }
 
   <dialog.ConfirmDialog/>
 }
 
-pub action ask_to_rewind(morning: Day) {
+pub action ask_to_go_back(morning: Day) {
   skip if running
 
   detail = "Everything that you've sent since then is unsent, and the phone forgets it."
@@ -27,7 +27,7 @@ pub action ask_to_rewind(morning: Day) {
     detail: detail,
     accept: "Unsend it all",
   ) {
-    game.rewind(morning)
+    game.go_back(morning)
   }
 }
 

@@ -23,7 +23,7 @@ pub view Toolbar(week: Week) {
         <Icon name={icons.rotate_ccw}/><span class="wide-only">"Go back"</span>
       }
       for day in Day.all[1..=Int(week.day)] {
-        <menus.MenuItem on.click={questions.ask_to_rewind(day)}>
+        <menus.MenuItem on.click={questions.ask_to_go_back(day)}>
           "To {day.title} morning"
         </menus.MenuItem>
       }
