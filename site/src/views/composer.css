@@ -1,16 +1,19 @@
 /* However large the font, neither the bar nor the draft can stretch this past its room, and move Send. */
 .composer {
+  --round-size: 40px;
+  --entry-gap: 6px;
+  --room-for-send: calc(var(--round-size) + var(--entry-gap)); /* The preview keeps out of this. */
   display: grid;
   grid-template: minmax(0, 1fr) auto / minmax(0, 1fr);
   gap: 8px;
   min-height: 0;
   padding: 8px 10px 10px;
-  background: #100e15;
+  background: var(--screen-black);
   outline: none;
 }
 
 /* The buttons stay where they are when the draft takes another line. */
-.entry { display: flex; align-items: end; gap: 6px; }
+.entry { display: flex; align-items: end; gap: var(--entry-gap); }
 
 .draft {
   flex: 1;
@@ -29,7 +32,7 @@
 .placeholder { color: var(--screen-muted); }
 
 button { display: flex; align-items: center; justify-content: center; cursor: pointer; }
-.round { flex: none; width: 40px; height: 40px; border-radius: 50%; background: var(--screen-raised); font-size: 1.15rem; }
+.round { flex: none; width: var(--round-size); height: var(--round-size); border-radius: 50%; background: var(--screen-raised); font-size: 1.15rem; }
 .round:disabled { opacity: 0.35; cursor: default; }
 .send:enabled { background: #f7f1e6; color: var(--ink); animation: beckon 1.6s infinite; }
 

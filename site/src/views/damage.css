@@ -3,7 +3,7 @@
   width: 100%;
   height: clamp(44px, 100dvh - 690px, 100px);
   border-radius: 0 0 var(--screen-radius) var(--screen-radius);
-  background: #100e15;
+  background: var(--screen-black);
   cursor: not-allowed;
 }
 

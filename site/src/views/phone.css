@@ -13,6 +13,7 @@
    corner is rounded by itself. */
 .screen {
   --screen-radius: 34px;
+  --screen-black: #100e15;
   --screen-raised: #302b3c;
   --screen-muted: #a59fb5;
   position: relative;
@@ -31,12 +32,12 @@
   gap: 6px;
   padding: 10px 24px 2px;
   border-radius: var(--screen-radius) var(--screen-radius) 0 0;
-  background: #100e15;
+  background: var(--screen-black);
 }
 
 .today { flex: 1; margin: 0; font: 650 0.85rem var(--font-sans); }
 
-.chats { display: flex; flex: none; gap: 0; margin: 0; background: #100e15; }
+.chats { display: flex; flex: none; gap: 0; margin: 0; background: var(--screen-black); }
 
 .chats :global([role="tab"]) {
   display: flex;

@@ -1,7 +1,7 @@
 /* The preview lies over the empty bar, so it moves nothing. If the window's edge cuts the bar off,
    it slides up this track beside Send, and so is in view whenever Send is. With a large font it
    hangs over the phone's bottom edge, since there's no room above when Send is at the window's top. */
-.preview-track { --reach: 100vh; position: absolute; inset: calc(-1 * var(--reach)) 46px auto 0; pointer-events: none; }
+.preview-track { --reach: 100vh; position: absolute; inset: calc(-1 * var(--reach)) var(--room-for-send) auto 0; pointer-events: none; }
 .preview-track::before { content: ""; display: block; height: var(--reach); }
 
 .preview {
@@ -9,7 +9,7 @@
   bottom: 0;
   padding: 2px 0 2px 6px;
   border-radius: 0 0 8px 8px;
-  background: #100e15;
+  background: var(--screen-black);
   color: #d6d1e2;
   font-size: 0.8rem;
   line-height: 1.3;
