@@ -3,8 +3,8 @@ import ../story/scene { Contact, Day }
 import ../story/script
 import ../story/thread { Thread }
 import ../story/timetable {
-  big_answer_at, big_scene, last_weeks_messages, saturdays_last_at, small_talk_at, scene_count,
-  scenes_before_sunday, this_weeks_messages,
+  big_answer_at, big_scene, last_weeks_messages, saturdays_last_at, scene_count,
+  scenes_before_sunday, small_talk_at, this_weeks_messages,
 }
 import ./phrases { Phrase }
 import ./ranking

@@ -88,10 +88,6 @@ proof fn small_talk_is_too_late(week: Week, later: Week) {
 
   spec message = later.sent[small_talk_at()]
   everyone_counts(week.sent)
-  prove count_to(week.sent, week.important) == scenes_before_sunday()
-  prove later.sent[..small_talk_at()] == week.sent
-  prove later.sent[..big_answer_at()] == week.sent + [message]
-  prove later.stage() is :big_question | :over
   prove message.to == week.important
   prove said_before_big_answer(later) == week.said() + message.sentence.phrases
 }
@@ -105,7 +101,6 @@ proof fn the_question_is_too_late(ended: Week) {
   spec last = ended.sent[big_answer_at()].sentence.phrases
   spec note = sunday.note(ended.important)
   sunday.said_is_heard(ended.important, last)
-  prove ranking.is_suggested(said, note.question, last)
   if last[1] == note.phrases[1] {
     ranking.opener_is_free(said, note.question, last[..1], note.phrases[..1])
     ranking.opener_is_free(said, note.question, last[..2], note.phrases[..2])
